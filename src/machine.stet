@@ -1,0 +1,80 @@
+// What can be seen of a processor from outside: its registers and its memory.
+
+pub table Register | label: Str {
+  a                | "A"
+  b                | "B"
+  x                | "X"
+  y                | "Y"
+}
+
+// These are only the labels on the front panel. What sets each flag has to be learned.
+pub table Flag | label: Str {
+  z            | "Z"
+  n            | "N"
+  c            | "C"
+  v            | "V"
+}
+
+pub data Registers {
+  general: [u8; 4] = [0; 4],
+  flags: [Bool; 4] = [false; 4],
+  sp: u16 = 0,
+  pc: u16 = 0,
+}
+
+pub fn Registers.get(self, register: Register) -> u8 { @general[Int(register)] }
+pub fn Registers.set(edit self, register: Register, value: u8) { @general[Int(register)] = value }
+pub fn Registers.flag(self, flag: Flag) -> Bool { @flags[Int(flag)] }
+
+// For example, "A=01 B=02 X=03 Y=04 SP=fffe PC=0100 flags=Z-C-".
+pub fn Registers.summary(self) -> Text {
+  general = Register.all.map(register => "{register.label}={@get(register).hex(2)}").join(" ")
+  flags = Flag.all.map(flag => if @flag(flag) { flag.label } else { "-" }).join("")
+  "{general} SP={@sp.hex(4)} PC={@pc.hex(4)} flags={flags}"
+}
+
+pub const memory_size = 1 << 16
+
+pub type Pattern = List<u8> where 1 <= it.size <= memory_size
+
+// All 64 KB, as a pattern that repeats from address 0. An experiment's pattern is short, so it's
+// cheap to make, keep and send, and yet every address that an opcode might read has a known value.
+pub data Memory { pattern: Pattern }
+
+pub fn Memory.read(self, address: u16) -> u8 {
+  if address < @pattern.size { @pattern[address] } else { @pattern[Int(address) % @pattern.size] }
+}
+
+// Changes one address. The first write spells the pattern out in full.
+pub fn Memory.write(edit self, address: u16, value: u8) {
+  if @pattern.size < memory_size { @pattern = repeated(@pattern) }
+  @pattern[address] = value
+}
+
+// Changes an address along with all those that repeat it, so that the pattern stays short.
+pub fn Memory.plant(edit self, address: u16, value: u8) {
+  @pattern[Int(address) % @pattern.size] = value
+}
+
+fn repeated(pattern: Pattern) -> Pattern {
+  var bytes = List<u8>()
+  bytes.reserve(memory_size)
+  while bytes.size < memory_size { bytes.extend(pattern.first_items(memory_size - bytes.size)) }
+  bytes
+}
+
+pub data State { registers: Registers, memory: Memory }
+
+// Returns the byte that is this far into the instruction at PC.
+pub fn State.code(self, offset: u16) -> u8 { @memory.read(@registers.pc +% offset) }
+pub fn State.opcode(self) -> u8 { @code(0) }
+
+pub data Write { address: u16, value: u8 }
+
+// The state after a step, as its registers and the bytes to change in the memory from before it.
+// If an address is listed twice, the later value stands.
+pub data Outcome { registers: Registers, writes: List<Write> = [] }
+
+pub fn word(high: u8, low: u8) -> u16 { (u16(high) << 8) | u16(low) }
+pub fn high_byte(value: u16) -> u8 { u8(value >> 8) }
+pub fn low_byte(value: u16) -> u8 { u8.wrap(value) }

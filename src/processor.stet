@@ -1,0 +1,21 @@
+// The only way to reach the processor under study. It's what a debugger offers, and no more: there
+// is no trace of the addresses that a step read.
+import ./machine { Outcome, State }
+
+pub port Processor {
+  // Sets every register and all of memory.
+  load(state: State)
+
+  // Executes one instruction. A processor that stopped working says why.
+  step() within forever -> stepped(Outcome) | broken(Text)
+}
+
+pub data Broken { reason: Text }
+
+pub fn step() -> Outcome {
+  match Processor.step() {
+    :stepped(outcome) => outcome
+    :broken(reason) => fail Broken { reason }
+    :timed_out | :canceled | :malformed => fail Broken { reason: "it gave no answer" }
+  }
+}
