@@ -1,0 +1,240 @@
+// A description of what one opcode does, and what it predicts for a state. The learner and the
+// emulator both go by `execute`, so what was checked is what runs.
+import ./arithmetic { Binary, Calculation, FlagRule, Unary, rules_that_set }
+import ./machine {
+  Flag, Memory, Outcome, Register, Registers, State, Write, high_byte, low_byte, word,
+}
+
+must not panic
+
+pub type Length = u16 where 1 <= it <= 3
+pub type ByteOrder = low_first | high_first
+pub data Pair { high: Register, low: Register }
+
+// Which two bits of the first operand byte name a register, counting pairs from the lowest.
+pub type Field = Int where 0 <= it <= 3
+
+pub type Address =
+  | absolute(order: ByteOrder, index: Register?)
+  | zero_page(index: Register?)  // The sum wraps within the page.
+  | pair(Pair)
+  | stack_offset
+
+pub type Place = register(Register) | field(Field) | memory(Address)
+pub type Source = place(Place) | first_byte | second_byte
+
+// Where a jump goes.
+pub type Target =
+  | absolute(ByteOrder)
+  | indirect(ByteOrder)
+  | pair(Pair)
+  | relative_to_next
+  | relative_to_opcode
+
+pub type Condition =
+  | always
+  | flag(flag: Flag, is_set: Bool)
+  | less
+  | not_less
+  | greater
+  | not_greater
+  | higher
+  | not_higher
+
+// The stack grows downward. SP points either at the last byte pushed or at the free one below it.
+pub type Stack = full | empty
+
+pub type Behavior =
+  | nothing
+  | halt
+  | binary(operation: Binary, to: Place, from: Source)
+  | unary(operation: Unary, place: Place)
+  | exchange(first: Place, second: Place)
+  | increment_pair(Pair)
+  | decrement_pair(Pair)
+  | push(register: Register, stack: Stack)
+  | pop(register: Register, stack: Stack)
+  | load_sp(ByteOrder)
+  | jump(condition: Condition, target: Target)
+  | count_down(counter: Register, target: Target)
+  | call(condition: Condition, target: Target, stack: Stack, order: ByteOrder)
+  | come_back(condition: Condition, stack: Stack, order: ByteOrder)
+
+// All of an instruction but its effect on the flags.
+pub data Form { behavior: Behavior, length: Length }
+
+pub data Instruction { form: Form, flag_rules: [FlagRule; 4] = [:unchanged; 4] }
+
+// A predicted Outcome. No instruction writes over two bytes, so predicting needs no allocation.
+pub data Effect { registers: Registers, first_write: Write? = none, second_write: Write? = none }
+
+pub inline fn Instruction.execute(self, state: State) -> Effect {
+  (effect, calculation) = @form.perform(state)
+  var flags = state.registers.flags
+  for i in 0..4 {
+    flags[i] = rules_that_set(flags[i], calculation).has(@flag_rules[i])
+  }
+
+  Effect { ..effect, registers: Registers { ..effect.registers, flags } }
+}
+
+// Returns the effect with the flags as they were, and the calculation that they may follow.
+pub fn Form.perform(self, state: State) -> (Effect, Calculation) {
+  before = state.registers
+  next = before.pc +% @length
+  var effect = Effect { registers: Registers { ..before, pc: next } }
+  var calculation = Calculation {}
+  match @behavior {
+    :nothing => {}
+    :halt => effect.registers.pc = before.pc
+    :binary(operation, to, from) => {
+      calculation = operation.calculate(to.read(state), from.read(state), before.flag(:c))
+      if operation.stores { effect.store(to, calculation.value, state) }
+    }
+    :unary(operation, place) => {
+      calculation = operation.calculate(place.read(state), before.flag(:c))
+      if operation.stores { effect.store(place, calculation.value, state) }
+    }
+    :exchange(first, second) => {
+      effect.store(first, second.read(state), state)
+      effect.store(second, first.read(state), state)
+    }
+    :increment_pair(pair) => effect.store_pair(pair, pair.read(before) +% 1)
+    :decrement_pair(pair) => effect.store_pair(pair, pair.read(before) -% 1)
+    :push(register, stack) => effect.push(stack, before.get(register))
+    :pop(register, stack) => {
+      calculation.value = effect.pop(stack, state.memory)
+      effect.registers.set(register, calculation.value)
+    }
+    :load_sp(order) => effect.registers.sp = order.operand(state)
+    :jump(condition, target) => if condition.holds(before) {
+      effect.registers.pc = target.resolve(state, next)
+    }
+    :count_down(counter, target) => {
+      calculation.value = before.get(counter) -% 1
+      effect.registers.set(counter, calculation.value)
+      if calculation.value != 0 { effect.registers.pc = target.resolve(state, next) }
+    }
+    :call(condition, target, stack, order) => if condition.holds(before) {
+      (first, second) = order.split(next)
+      effect.push(stack, second)
+      effect.push(stack, first)
+      effect.registers.pc = target.resolve(state, next)
+    }
+    :come_back(condition, stack, order) => if condition.holds(before) {
+      first = effect.pop(stack, state.memory)
+      second = effect.pop(stack, state.memory)
+      effect.registers.pc = order.join(first, second)
+    }
+  }
+
+  (effect, calculation)
+}
+
+inline fn ByteOrder.join(self, first: u8, second: u8) -> u16 {
+  if self is :low_first { word(second, first) } else { word(first, second) }
+}
+
+inline fn ByteOrder.split(self, value: u16) -> (u8, u8) {
+  (high, low) = (high_byte(value), low_byte(value))
+  if self is :low_first { (low, high) } else { (high, low) }
+}
+
+inline fn ByteOrder.operand(self, state: State) -> u16 { @join(state.code(1), state.code(2)) }
+
+inline fn Pair.read(self, registers: Registers) -> u16 {
+  word(registers.get(@high), registers.get(@low))
+}
+
+pub fn Address.resolve(self, state: State) -> u16 {
+  match self {
+    :absolute(order, index) => order.operand(state) +% u16(index_value(index, state.registers))
+    :zero_page(index) => u16(state.code(1) +% index_value(index, state.registers))
+    :pair(pair) => pair.read(state.registers)
+    :stack_offset => state.registers.sp +% u16(state.code(1))
+  }
+}
+
+inline fn index_value(index: Register?, registers: Registers) -> u8 {
+  if index is some(register) { registers.get(register) } else { 0 }
+}
+
+inline fn field_value(field: Field, state: State) -> u8 { (state.code(1) >> (2 * field)) & 3 }
+
+inline fn Place.read(self, state: State) -> u8 {
+  match self {
+    :register(register) => state.registers.get(register)
+    :field(field) => state.registers.general[field_value(field, state)]
+    :memory(address) => state.memory.read(address.resolve(state))
+  }
+}
+
+inline fn Source.read(self, state: State) -> u8 {
+  match self {
+    :place(place) => place.read(state)
+    :first_byte => state.code(1)
+    :second_byte => state.code(2)
+  }
+}
+
+fn Target.resolve(self, state: State, next: u16) -> u16 {
+  match self {
+    :absolute(order) => order.operand(state)
+    :indirect(order) => {
+      pointer = order.operand(state)
+      order.join(state.memory.read(pointer), state.memory.read(pointer +% 1))
+    }
+    :pair(pair) => pair.read(state.registers)
+    :relative_to_next => next +% u16.wrap(i8.wrap(state.code(1)))
+    :relative_to_opcode => state.registers.pc +% u16.wrap(i8.wrap(state.code(1)))
+  }
+}
+
+inline fn Condition.holds(self, registers: Registers) -> Bool {
+  is_less = registers.flag(:n) != registers.flag(:v)
+  match self {
+    :always => true
+    :flag(flag, is_set) => registers.flag(flag) == is_set
+    :less => is_less
+    :not_less => not is_less
+    :greater => not (is_less or registers.flag(:z))
+    :not_greater => is_less or registers.flag(:z)
+    :higher => not (registers.flag(:c) or registers.flag(:z))
+    :not_higher => registers.flag(:c) or registers.flag(:z)
+  }
+}
+
+inline fn Effect.store(edit self, place: Place, value: u8, state: State) {
+  match place {
+    :register(register) => @registers.set(register, value)
+    :field(field) => @registers.general[field_value(field, state)] = value
+    :memory(address) => @write(address.resolve(state), value)
+  }
+}
+
+inline fn Effect.store_pair(edit self, pair: Pair, value: u16) {
+  @registers.set(pair.high, high_byte(value))
+  @registers.set(pair.low, low_byte(value))
+}
+
+inline fn Effect.write(edit self, address: u16, value: u8) {
+  write = Write { address, value }
+  if @first_write is none { @first_write = write } else { @second_write = write }
+}
+
+inline fn Effect.push(edit self, stack: Stack, value: u8) {
+  @write(if stack is :full { @registers.sp -% 1 } else { @registers.sp }, value)
+  @registers.sp -%= 1
+}
+
+inline fn Effect.pop(edit self, stack: Stack, memory: Memory) -> u8 {
+  @registers.sp +%= 1
+  memory.read(if stack is :full { @registers.sp -% 1 } else { @registers.sp })
+}
+
+pub fn Effect.outcome(self) -> Outcome {
+  Outcome {
+    registers: @registers,
+    writes: [@first_write, @second_write].filter_map(write => write),
+  }
+}

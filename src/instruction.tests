@@ -1,0 +1,51 @@
+import ./machine { Pattern }
+
+const start = Registers { general: [0x10, 0x01, 0x00, 0x03], sp: 0x8000 }
+const xy = Pair { high: :x, low: :y }
+
+fn effect_of(behavior: Behavior, length: Length, code: Pattern) -> Effect {
+  state = State { registers: start, memory: Memory { pattern: code } }
+  Instruction { form: Form { behavior, length } }.execute(state)
+}
+
+test "each way to name an address" {
+  state = State { registers: start, memory: Memory { pattern: [0, 0xfe, 0x12] } }
+  expect Address.absolute(:low_first, none).resolve(state) == 0x12fe
+  expect Address.absolute(:high_first, :a).resolve(state) == 0xfe22
+  expect Address.zero_page(:y).resolve(state) == 0x0001
+  expect Address.pair(Pair { high: :a, low: :y }).resolve(state) == 0x1003
+  expect Address.stack_offset.resolve(state) == 0x80fe
+}
+
+test "fields in the operand byte choose registers" {
+  effect = effect_of(:binary(:add, :field(2), :place(:field(0))), 2, [0, 0b00_01_00_11])
+  expect effect == Effect { registers: Registers { ..start, general: [0x10, 4, 0, 3], pc: 2 } }
+}
+
+test "a comparison sets flags and stores nothing" {
+  instruction = Instruction {
+    form: Form { behavior: :binary(:compare, :register(:a), :first_byte), length: 2 },
+    flag_rules: [:zero, :negative, :carry, :toggled],
+  }
+
+  effect = instruction.execute(State { registers: start, memory: Memory { pattern: [0, 0x11] } })
+  expect effect.outcome()
+    == Outcome { registers: Registers { ..start, flags: [false, true, true, true], pc: 2 } }
+}
+
+test "jumps" {
+  expect effect_of(:jump(:always, :relative_to_next), 2, [0, 0xfc]).registers.pc == 0xfffe
+  expect effect_of(:jump(:not_less, :relative_to_opcode), 2, [0, 5]).registers.pc == 5
+  expect effect_of(:jump(:flag(:z, true), :pair(xy)), 1, [0]).registers.pc == 1
+  expect effect_of(:jump(:always, :indirect(:high_first)), 3, [0, 0, 3, 7, 8]).registers.pc == 0x708
+  expect effect_of(:count_down(:a, :pair(xy)), 1, [0]).registers.pc == 3
+  expect effect_of(:count_down(:b, :pair(xy)), 1, [0]).registers.pc == 1
+}
+
+test "a return undoes a call" (state: State, stack: Stack, order: ByteOrder) {
+  (called, _) = Form { behavior: :call(:always, :pair(xy), stack, order), length: 1 }.perform(state)
+  var inside = State { registers: called.registers, memory: state.memory }
+  for write in called.outcome().writes { inside.memory.write(write.address, write.value) }
+  (back, _) = Form { behavior: :come_back(:always, stack, order), length: 1 }.perform(inside)
+  expect back.registers == Registers { ..state.registers, pc: state.registers.pc +% 1 }
+}
