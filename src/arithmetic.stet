@@ -118,6 +118,12 @@ pub fn RuleSet.of(rules: [FlagRule]) -> RuleSet {
 }
 
 pub inline fn RuleSet.has(self, rule: FlagRule) -> Bool { ((@bits >> Int(rule)) & 1) == 1 }
+pub fn RuleSet.union(self, other: RuleSet) -> RuleSet { RuleSet { bits: @bits | other.bits } }
+
+pub fn RuleSet.without(self, rule: FlagRule) -> RuleSet {
+  RuleSet { bits: @bits & ~bit(rule, true) }
+}
+
 pub fn RuleSet.size(self) -> Int { @bits.count_ones() }
 pub fn RuleSet.rules(self) -> List<FlagRule> { FlagRule.all.filter(rule => @has(rule)) }
 

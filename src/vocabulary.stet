@@ -1,0 +1,215 @@
+// Every candidate that the learner considers.
+//
+// Two candidates that always behave alike could never be separated, so each common behavior is
+// listed once. For example, `ADD A, A` is left to `SHL A`, `XOR A, A` to `CLR A`, and `AND A, A` to
+// `TST A`.
+import ./arithmetic { Binary, RuleSet, Unary }
+import ./family { Family }
+import ./instruction {
+  Address, Behavior, ByteOrder, Condition, Form, Pair, Place, Source, Stack, Target,
+}
+import ./machine { Flag, Register }
+
+pub const families: List<Family> = behaviors().flat_map(behavior => families_of(behavior))
+
+fn behaviors() -> List<Behavior> {
+  var all: List<Behavior> = [:nothing, :halt]
+  for order in ByteOrder.all { all.push(:load_sp(order)) }
+  for pair in pairs() { all.extend([:increment_pair(pair), :decrement_pair(pair)]) }
+  for register in Register.all {
+    for stack in Stack.all { all.extend([:push(register, stack), :pop(register, stack)]) }
+  }
+
+  all + calculations() + jumps()
+}
+
+fn calculations() -> List<Behavior> {
+  var all = List<Behavior>()
+  operands = places()
+  for i, to in operands {
+    for operation in Unary.all { all.push(:unary(operation, to)) }
+    if operand_bytes(to) < 2 {
+      constant: Source = if operand_bytes(to) == 0 { :first_byte } else { :second_byte }
+      for operation in Binary.all { all.push(:binary(operation, to, constant)) }
+    }
+
+    for j, from in operands {
+      if not can_pair(to, from) { continue }
+      if i < j { all.push(:exchange(to, from)) }
+      for operation in Binary.all {
+        is_new = match operation {
+          :subtract_with_borrow | :subtract_with_carry => true
+          :test_bits => i < j
+          else => i != j
+        }
+
+        if is_new { all.push(:binary(operation, to, :place(from))) }
+      }
+    }
+  }
+
+  all
+}
+
+// Only one operand is in memory, and an address can't share its byte with a register field.
+fn can_pair(first: Place, second: Place) -> Bool {
+  match (first, second) {
+    (:memory(_), :memory(_)) => false
+    (:memory(_), _) | (_, :memory(_)) => operand_bytes(first) == 0 or operand_bytes(second) == 0
+    else => true
+  }
+}
+
+fn jumps() -> List<Behavior> {
+  var all = List<Behavior>()
+  destinations = targets()
+  for target in destinations {
+    for counter in Register.all { all.push(:count_down(counter, target)) }
+  }
+
+  for condition in conditions() {
+    for target in destinations { all.push(:jump(condition, target)) }
+    for stack in Stack.all {
+      for order in ByteOrder.all {
+        all.push(:come_back(condition, stack, order))
+        for target in destinations { all.push(:call(condition, target, stack, order)) }
+      }
+    }
+  }
+
+  all
+}
+
+fn pairs() -> List<Pair> {
+  Register.all
+    .flat_map(high => Register.all.map(low => Pair { high, low }))
+    .filter(pair => pair.high != pair.low)
+}
+
+fn places() -> List<Place> {
+  var addresses: List<Address> = [:stack_offset]
+  for pair in pairs() { addresses.push(:pair(pair)) }
+  indexes: [Register?; 5] = [none, :a, :b, :x, :y]
+  for index in indexes {
+    addresses.push(:zero_page(index))
+    for order in ByteOrder.all { addresses.push(:absolute(order, index)) }
+  }
+
+  var all = Register.all.map(register => Place.register(register))
+  for field in 0..4 { all.push(:field(field)) }
+  all + addresses.map(address => Place.memory(address))
+}
+
+fn targets() -> List<Target> {
+  var all: List<Target> = [:relative_to_next, :relative_to_opcode]
+  for order in ByteOrder.all { all.extend([:absolute(order), :indirect(order)]) }
+  all + pairs().map(pair => Target.pair(pair))
+}
+
+fn conditions() -> List<Condition> {
+  var all: List<Condition> = [
+    :always,
+    :less,
+    :not_less,
+    :greater,
+    :not_greater,
+    :higher,
+    :not_higher,
+  ]
+  for flag in Flag.all { all.extend([:flag(flag, true), :flag(flag, false)]) }
+  all
+}
+
+table operand_bytes(place: Place) -> Int {
+  :register(_) or :memory(:pair(_)) => 0
+  :memory(:absolute(_, _))          => 2
+  else                              => 1
+}
+
+table target_bytes(target: Target) -> Int {
+  :pair(_)                                 => 0
+  :relative_to_next or :relative_to_opcode => 1
+  :absolute(_) or :indirect(_)             => 2
+}
+
+fn shortest_length(behavior: Behavior) -> Int {
+  1 + match behavior {
+    :binary(_, to, :place(from)) | :exchange(to, from) =>
+      max(operand_bytes(to), operand_bytes(from))
+    :binary(_, to, _) => operand_bytes(to) + 1
+    :unary(_, place) => operand_bytes(place)
+    :load_sp(_) => 2
+    :jump(_, target) | :count_down(_, target) | :call(_, target, _, _) => target_bytes(target)
+    :nothing | :halt | :increment_pair(_) | :decrement_pair(_) => 0
+    :push(_, _) | :pop(_, _) | :come_back(_, _, _) => 0
+  }
+}
+
+// An instruction that never uses the address of the next one would behave the same with unused
+// bytes at its end. It's taken to have none.
+pub fn shows_length(behavior: Behavior) -> Bool {
+  match behavior {
+    :halt | :come_back(:always, _, _) => false
+    :jump(:always, target) => target is :relative_to_next
+    else => true
+  }
+}
+
+const fixed_rules = RuleSet.of([:unchanged, :cleared, :set, :toggled])
+
+// The rules by which a flag may follow the calculation, less those that would repeat another rule.
+fn derived_rules(behavior: Behavior) -> RuleSet {
+  of_value = RuleSet.of([:zero, :negative, :even_parity])
+  of_shift = of_value.union(RuleSet.of([:carry, :no_carry]))
+  of_sum = of_shift.union(RuleSet.of([:half_carry, :overflow]))
+  match behavior {
+    :binary(:move | :bit_and | :bit_or | :bit_xor | :test_bits, _, _) => of_value
+    :binary(_, _, _) => of_sum
+    :unary(operation, _) => match operation {
+      :clear => RuleSet.of([])
+      :invert | :swap_nibbles | :inspect => of_value
+      :decrement | :shift_left | :rotate_left_through_carry => of_sum
+      :shift_right_signed | :rotate_left | :rotate_right_through_carry => of_shift
+      :increment => of_sum.without(:carry)         // It carries just when the result is zero.
+      :negate => of_sum.without(:no_carry)         // It borrows unless the result is zero.
+      :shift_right => of_shift.without(:negative)  // Its result is never negative.
+      :rotate_right => of_shift.without(:carry)    // The bit that left is the result's sign.
+    }
+    :pop(_, _) | :count_down(_, _) => of_value
+    else => RuleSet.of([])
+  }
+}
+
+fn only_sets_flags(behavior: Behavior) -> Bool {
+  match behavior {
+    :binary(operation, _, _) => not operation.stores
+    :unary(operation, _) => not operation.stores
+    else => false
+  }
+}
+
+fn families_of(behavior: Behavior) -> List<Family> {
+  derived = derived_rules(behavior)
+  any_rule = fixed_rules.union(derived)
+  shortest = shortest_length(behavior)
+  longest = if shows_length(behavior) { 3 } else { shortest }
+  var all = List<Family>()
+  for length in shortest..=longest {
+    form = Form { behavior, length: u16(length) }
+    if not only_sets_flags(behavior) {
+      all.push(Family { form, rule_sets: [any_rule; 4] })
+      continue
+    }
+
+    // A comparison that no flag follows is just `nothing`. So it gets a family for each choice of
+    // the first flag that does.
+    var rule_sets = [any_rule; 4]
+    for first in 0..4 {
+      rule_sets[first] = derived
+      all.push(Family { form, rule_sets })
+      rule_sets[first] = fixed_rules
+    }
+  }
+
+  all
+}
