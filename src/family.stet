@@ -1,8 +1,10 @@
 // Candidates come in families that share a form. No flag's rule affects another flag or the rest of
 // the state, so a family lists the rules for each flag, and stands for every combination of them.
 // That's how ninety million candidates fit in eighteen thousand records.
-import ./arithmetic { RuleSet }
+import ./arithmetic { RuleSet, rules_that_set }
 import ./instruction { Form, Instruction }
+import ./machine { Outcome, State }
+import ./observation { agrees_but_for_flags }
 
 pub data Family { form: Form, rule_sets: [RuleSet; 4] }
 
@@ -17,4 +19,32 @@ pub fn Family.has(self, instruction: Instruction) -> Bool {
 
 pub fn Family.size(self) -> Int {
   @rule_sets[0].size() * @rule_sets[1].size() * @rule_sets[2].size() * @rule_sets[3].size()
+}
+
+// Returns the members that agree with an observation, or none if no member does.
+pub inline fn Family.narrowed(self, before: State, after: Outcome) -> Family? {
+  (effect, calculation) = @form.perform(before)
+  if not agrees_but_for_flags(effect, before, after) { return none }
+  var rule_sets = @rule_sets
+  for i in 0..4 {
+    setting = rules_that_set(before.registers.flags[i], calculation).bits
+    rule_sets[i].bits &= if after.registers.flags[i] { setting } else { ~setting }
+    if rule_sets[i].bits == 0 { return none }
+  }
+
+  Family { form: @form, rule_sets }
+}
+
+// Adds members that aren't in the list yet, and stops if its size reaches the limit.
+pub fn Family.add_members(self, edit members: List<Instruction>, limit: Int) {
+  for z in @rule_sets[0].rules() {
+    for n in @rule_sets[1].rules() {
+      for c in @rule_sets[2].rules() {
+        for v in @rule_sets[3].rules() {
+          if members.size >= limit { return }
+          members.push_unique(Instruction { form: @form, flag_rules: [z, n, c, v] })
+        }
+      }
+    }
+  }
 }

@@ -238,3 +238,10 @@ pub fn Effect.outcome(self) -> Outcome {
     writes: [@first_write, @second_write].filter_map(write => write),
   }
 }
+
+// Returns what an address holds afterward, given the memory from before.
+pub fn Effect.byte_at(self, address: u16, memory: Memory) -> u8 {
+  if @second_write is some(write) and write.address == address { return write.value }
+  if @first_write is some(write) and write.address == address { return write.value }
+  memory.read(address)
+}

@@ -75,6 +75,15 @@ pub data Write { address: u16, value: u8 }
 // If an address is listed twice, the later value stands.
 pub data Outcome { registers: Registers, writes: List<Write> = [] }
 
+// Returns what an address holds afterward, given the memory from before.
+pub fn Outcome.byte_at(self, address: u16, memory: Memory) -> u8 {
+  for write in reverse @writes {
+    if write.address == address { return write.value }
+  }
+
+  memory.read(address)
+}
+
 pub fn word(high: u8, low: u8) -> u16 { (u16(high) << 8) | u16(low) }
 pub fn high_byte(value: u16) -> u8 { u8(value >> 8) }
 pub fn low_byte(value: u16) -> u8 { u8.wrap(value) }
