@@ -1,0 +1,78 @@
+import ./family { Family }
+import ./instruction { Form, Instruction }
+import ./machine { Memory, Registers }
+import ./observation { agrees }
+import ./verdict { Verdict }
+import ./vocabulary
+import ./wren { Wren }
+
+// A processor on which every opcode is the same instruction.
+type Planted { hidden: Instruction, state: State }
+
+Planted is Processor {
+  fn load(edit self, state: State) { @state = state }
+  fn step(edit self) -> Processor.step { :stepped(@hidden.execute(@state).outcome()) }
+}
+
+fn verdict_on(hidden: Instruction, experiments: Int, edit rng: Rng) -> Verdict {
+  state = State { registers: Registers {}, memory: Memory { pattern: [0] } }
+  with Processor = Planted { hidden, state } { study_opcode(0x42, experiments, edit rng).verdict() }
+}
+
+fn member_of(family: Family, edit rng: Rng) -> Instruction {
+  var member = Instruction { form: family.form }
+  for i, rule_set in family.rule_sets {
+    member.flag_rules[i] = rule_set.rules()[rng.below(rule_set.size())]
+  }
+
+  member
+}
+
+test "a candidate is found again, alone or with rivals that behave just like it" {
+  var rng = random.new(1), tried = 0, explained = 0
+  for i in 0..vocabulary.families.size by 29 {
+    tried += 1
+    hidden = member_of(vocabulary.families[i], edit rng)
+    match verdict_on(hidden, 64, edit rng) {
+      :explained(found) => {
+        expect found == hidden
+        explained += 1
+      }
+      :ambiguous(rivals) => for _ in 0..1000 {
+        state = experiment.draw_state(0x42, edit rng)
+        outcome = hidden.execute(state).outcome()
+        expect rivals.has_more or rivals.listed.has(hidden)
+        expect rivals.listed.all(rival => agrees(rival.execute(state), state, outcome))
+      }
+      :unexplained => panic("it's in the vocabulary")
+    }
+  }
+
+  expect explained * 100 >= tried * 97
+}
+
+test "too few experiments never give a wrong answer" (seed: u32, count: u8) {
+  var rng = random.new(seed)
+  hidden = member_of(vocabulary.families[rng.below(vocabulary.families.size)], edit rng)
+  match verdict_on(hidden, Int(count) % 8, edit rng) {
+    :explained(found) => expect found == hidden
+    :ambiguous(rivals) => expect rivals.has_more or rivals.listed.has(hidden)
+    :unexplained => panic("it's in the vocabulary")
+  }
+}
+
+test "the Wren" with Processor = Wren.new() {
+  verdicts = study_all(200, 1).map(study => study.verdict())
+  opcodes = List.filled_by(opcode_count, opcode => opcode)
+
+  // Decimal conversion, the faulty indirect jump, multiplying, and storing into an operand.
+  expect opcodes.filter(opcode => verdicts[opcode] is :unexplained)
+    == [0x07, 0x0b, 0x0f, 0x60, 0x61, 0x62, 0x63]
+
+  // A - A - C leaves the carry as it was, and A == B can be found from either side.
+  expect opcodes.filter(opcode => verdicts[opcode] is :ambiguous(_)) == [0x98, 0xff]
+  expect verdicts[0x3e] == :explained(Instruction {
+    form: Form { behavior: :binary(:compare, :field(2), :second_byte), length: 3 },
+    flag_rules: [:zero, :negative, :carry, :overflow],
+  })
+}
