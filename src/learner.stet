@@ -1,11 +1,9 @@
 // Runs experiments on the processor, one opcode at a time.
 import random { Rng }
 import ./experiment
-import ./machine { Outcome, State }
+import ./machine { Outcome, State, opcode_count }
 import ./processor { Processor }
 import ./study { Study }
-
-pub const opcode_count = 256
 
 // Each opcode has its own random numbers, so what one does can't change another's experiments.
 pub fn study_all(experiments: Int, seed: Int) -> List<Study> {

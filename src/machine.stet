@@ -33,6 +33,7 @@ pub fn Registers.summary(self) -> Text {
   "{general} SP={@sp.hex(4)} PC={@pc.hex(4)} flags={flags}"
 }
 
+pub const opcode_count = 256
 pub const memory_size = 1 << 16
 
 pub type Pattern = List<u8> where 1 <= it.size <= memory_size

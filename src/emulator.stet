@@ -1,0 +1,57 @@
+// A table-driven emulator. All that it knows of a processor is a verdict for each opcode.
+import ./instruction { Effect }
+import ./machine { State, opcode_count }
+import ./observation { agrees }
+import ./verdict { Rivals, Verdict }
+
+must not panic
+
+pub data Table { opcodes: List<Verdict> }
+  where opcodes.size == opcode_count, "there have to be 256 opcodes"
+
+// Returns what the next step does, or none if the table doesn't settle that. An ambiguous opcode
+// can still run, on a state where all of its survivors do the same thing.
+pub inline fn Table.predict(self, state: State) -> Effect? {
+  match @opcodes[state.opcode()] {
+    :explained(instruction) => instruction.execute(state)
+    :ambiguous(rivals) => unanimous_effect(rivals, state)
+    :unexplained => none
+  }
+}
+
+fn unanimous_effect(rivals: Rivals, state: State) -> Effect? {
+  if rivals.has_more { return none }
+  effect = rivals.listed[0].execute(state)
+  outcome = effect.outcome()
+  if rivals.listed.all(rival => agrees(rival.execute(state), state, outcome)) {
+    effect
+  } else {
+    none
+  }
+}
+
+// Returns false if the step changed no register and wrote nothing. Every later step would be the
+// same, so the processor has halted.
+pub inline fn apply(effect: Effect, edit state: State) -> Bool {
+  has_changed = effect.registers != state.registers or effect.first_write is not none
+  state.registers = effect.registers
+  if effect.first_write is some(write) { state.memory.write(write.address, write.value) }
+  if effect.second_write is some(write) { state.memory.write(write.address, write.value) }
+  has_changed
+}
+
+pub type Stop = halted | out_of_steps | unexplained | ambiguous
+pub data Run { steps: Size, stop: Stop }
+
+pub fn Table.run(self, edit state: State, max_steps: Size) -> Run {
+  for steps in 0..max_steps {
+    effect = @predict(state) else return Run {
+      steps,
+      stop: if @opcodes[state.opcode()] is :unexplained { :unexplained } else { :ambiguous },
+    }
+
+    if not apply(effect, edit state) { return Run { steps: steps + 1, stop: :halted } }
+  }
+
+  Run { steps: max_steps, stop: :out_of_steps }
+}

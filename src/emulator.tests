@@ -1,0 +1,48 @@
+import ./instruction { Behavior, Form, Instruction, Length, Pair }
+import ./machine { Memory, Pattern, Registers }
+
+fn plain(behavior: Behavior, length: Length) -> Instruction {
+  Instruction { form: Form { behavior, length } }
+}
+
+fn small_table() -> Table {
+  increments = [
+    plain(:unary(:increment, :register(:y)), 1),
+    plain(:increment_pair(Pair { high: :x, low: :y }), 1),
+  ]
+
+  var opcodes = List.filled(opcode_count, Verdict.unexplained)
+  opcodes[0] = :explained(plain(:halt, 1))
+  opcodes[1] = :explained(plain(:unary(:increment, :memory(:zero_page(none))), 2))
+  opcodes[2] = :explained(plain(:count_down(:b, :relative_to_next), 2))
+  opcodes[3] = :ambiguous(Rivals { listed: copy increments, has_more: false })
+  opcodes[4] = :ambiguous(Rivals { listed: copy increments, has_more: true })
+  Table { opcodes }
+}
+
+fn run_program(pattern: Pattern, max_steps: Size) -> (Run, State) {
+  var state = State { registers: Registers {}, memory: Memory { pattern } }
+  run = small_table().run(edit state, max_steps)
+  (run, state)
+}
+
+test "a loop runs until it halts, or its steps run out" {
+  counting: Pattern = [1, 5, 2, 0xfc, 0, 7]
+  (run, state) = run_program(counting, 1000)
+  expect run == Run { steps: 513, stop: :halted } and state.registers.pc == 4
+  (short_run, short_state) = run_program(counting, 6)
+  expect short_run == Run { steps: 6, stop: :out_of_steps } and short_state.memory.read(5) == 10
+}
+
+test "it stops at an unexplained opcode" {
+  expect run_program([1, 9, 0xee], 10).0 == Run { steps: 1, stop: :unexplained }
+}
+
+test "an ambiguous opcode runs only while its survivors agree" {
+  (run, state) = run_program([3], 1000)
+  expect run == Run { steps: 255, stop: :ambiguous } and state.registers.get(:y) == 0xff
+}
+
+test "it doesn't run on a partial list of survivors" {
+  expect run_program([4], 10).0 == Run { steps: 0, stop: :ambiguous }
+}
