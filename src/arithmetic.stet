@@ -109,7 +109,7 @@ pub type FlagRule =
   | overflow
 
 // A set of flag rules, with a bit for each in the order above.
-pub data RuleSet { bits: u16 }
+pub data RuleSet { bits: u16 } where bits < 1 << 11
 
 pub fn RuleSet.of(rules: [FlagRule]) -> RuleSet {
   var bits: u16 = 0
@@ -122,6 +122,14 @@ pub fn RuleSet.union(self, other: RuleSet) -> RuleSet { RuleSet { bits: @bits | 
 
 pub fn RuleSet.without(self, rule: FlagRule) -> RuleSet {
   RuleSet { bits: @bits & ~bit(rule, true) }
+}
+
+pub fn RuleSet.is_empty(self) -> Bool { @bits == 0 }
+
+pub fn RuleSet.first(self) -> FlagRule {
+  require not @is_empty()
+
+  FlagRule.all[@bits.trailing_zeros()]
 }
 
 pub fn RuleSet.size(self) -> Int { @bits.count_ones() }

@@ -1,8 +1,7 @@
 // A table-driven emulator. All that it knows of a processor is a verdict for each opcode.
 import ./instruction { Effect }
 import ./machine { State, opcode_count }
-import ./observation { agrees }
-import ./verdict { Rivals, Verdict }
+import ./verdict { Survivors, Verdict }
 
 must not panic
 
@@ -14,20 +13,15 @@ pub data Table { opcodes: List<Verdict> }
 pub inline fn Table.predict(self, state: State) -> Effect? {
   match @opcodes[state.opcode()] {
     :explained(instruction) => instruction.execute(state)
-    :ambiguous(rivals) => unanimous_effect(rivals, state)
+    :ambiguous(survivors) => unanimous_effect(survivors, state)
     :unexplained => none
   }
 }
 
-fn unanimous_effect(rivals: Rivals, state: State) -> Effect? {
-  if rivals.has_more { return none }
-  effect = rivals.listed[0].execute(state)
+fn unanimous_effect(survivors: Survivors, state: State) -> Effect? {
+  effect = survivors[0].first_member().execute(state)
   outcome = effect.outcome()
-  if rivals.listed.all(rival => agrees(rival.execute(state), state, outcome)) {
-    effect
-  } else {
-    none
-  }
+  if survivors.all(family => family.all_agree(state, outcome)) { effect } else { none }
 }
 
 // Returns false if the step changed no register and wrote nothing. Every later step would be the

@@ -1,3 +1,5 @@
+import ./arithmetic { FlagRule, RuleSet }
+import ./family { Family }
 import ./instruction { Behavior, Form, Instruction, Length, Pair }
 import ./machine { Memory, Pattern, Registers }
 
@@ -5,18 +7,22 @@ fn plain(behavior: Behavior, length: Length) -> Instruction {
   Instruction { form: Form { behavior, length } }
 }
 
+fn family_of(behavior: Behavior, rules: [FlagRule]) -> Family {
+  Family { form: Form { behavior, length: 1 }, rule_sets: [RuleSet.of(rules); 4] }
+}
+
 fn small_table() -> Table {
-  increments = [
-    plain(:unary(:increment, :register(:y)), 1),
-    plain(:increment_pair(Pair { high: :x, low: :y }), 1),
+  increments: Survivors = [
+    family_of(:unary(:increment, :register(:y)), [:unchanged]),
+    family_of(:increment_pair(Pair { high: :x, low: :y }), [:unchanged]),
   ]
 
   var opcodes = List.filled(opcode_count, Verdict.unexplained)
   opcodes[0] = :explained(plain(:halt, 1))
   opcodes[1] = :explained(plain(:unary(:increment, :memory(:zero_page(none))), 2))
   opcodes[2] = :explained(plain(:count_down(:b, :relative_to_next), 2))
-  opcodes[3] = :ambiguous(Rivals { listed: copy increments, has_more: false })
-  opcodes[4] = :ambiguous(Rivals { listed: copy increments, has_more: true })
+  opcodes[3] = :ambiguous(increments)
+  opcodes[4] = :ambiguous([family_of(:unary(:increment, :register(:a)), [:cleared, :negative])])
   Table { opcodes }
 }
 
@@ -43,6 +49,6 @@ test "an ambiguous opcode runs only while its survivors agree" {
   expect run == Run { steps: 255, stop: :ambiguous } and state.registers.get(:y) == 0xff
 }
 
-test "it doesn't run on a partial list of survivors" {
-  expect run_program([4], 10).0 == Run { steps: 0, stop: :ambiguous }
+test "survivors that differ in just a flag stop it too" {
+  expect run_program([4], 1000).0 == Run { steps: 127, stop: :ambiguous }
 }

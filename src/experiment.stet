@@ -73,7 +73,7 @@ pub fn separating_state(survivors: [Family], opcode: u8, edit rng: Rng) -> State
 // Supposes that one survivor is right, and asks whether any other would be ruled out.
 fn separates(survivors: [Family], supposed: Instruction, state: State) -> Bool {
   outcome = supposed.execute(state).outcome()
-  survivors.any(family => family.narrowed(state, outcome) != family)
+  survivors.any(family => not family.all_agree(state, outcome))
 }
 
 fn draw_member(families: [Family], edit rng: Rng) -> Instruction {

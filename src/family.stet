@@ -7,6 +7,7 @@ import ./machine { Outcome, State }
 import ./observation { agrees_but_for_flags }
 
 pub data Family { form: Form, rule_sets: [RuleSet; 4] }
+  where every i in 0..4 { not rule_sets[i].is_empty() }, "each flag needs a rule"
 
 pub fn Family.has(self, instruction: Instruction) -> Bool {
   rules = instruction.flag_rules
@@ -29,22 +30,23 @@ pub inline fn Family.narrowed(self, before: State, after: Outcome) -> Family? {
   for i in 0..4 {
     setting = rules_that_set(before.registers.flags[i], calculation).bits
     rule_sets[i].bits &= if after.registers.flags[i] { setting } else { ~setting }
-    if rule_sets[i].bits == 0 { return none }
+    if rule_sets[i].is_empty() { return none }
   }
 
   Family { form: @form, rule_sets }
 }
 
-// Adds members that aren't in the list yet, and stops if its size reaches the limit.
-pub fn Family.add_members(self, edit members: List<Instruction>, limit: Int) {
-  for z in @rule_sets[0].rules() {
-    for n in @rule_sets[1].rules() {
-      for c in @rule_sets[2].rules() {
-        for v in @rule_sets[3].rules() {
-          if members.size >= limit { return }
-          members.push_unique(Instruction { form: @form, flag_rules: [z, n, c, v] })
-        }
-      }
-    }
-  }
+pub fn Family.first_member(self) -> Instruction {
+  flag_rules = [
+    @rule_sets[0].first(),
+    @rule_sets[1].first(),
+    @rule_sets[2].first(),
+    @rule_sets[3].first(),
+  ]
+  Instruction { form: @form, flag_rules }
+}
+
+// Returns true if every member agrees with an observation.
+pub fn Family.all_agree(self, before: State, after: Outcome) -> Bool {
+  @narrowed(before, after) == self
 }

@@ -1,7 +1,6 @@
 import ./family { Family }
 import ./instruction { Form, Instruction }
 import ./machine { Memory, Registers }
-import ./observation { agrees }
 import ./verdict { Verdict }
 import ./vocabulary
 import ./wren { Wren }
@@ -38,11 +37,11 @@ test "a candidate is found again, alone or with rivals that behave just like it"
         expect found == hidden
         explained += 1
       }
-      :ambiguous(rivals) => for _ in 0..1000 {
+      :ambiguous(survivors) => for _ in 0..1000 {
         state = experiment.draw_state(0x42, edit rng)
         outcome = hidden.execute(state).outcome()
-        expect rivals.has_more or rivals.listed.has(hidden)
-        expect rivals.listed.all(rival => agrees(rival.execute(state), state, outcome))
+        expect survivors.any(family => family.has(hidden))
+        expect survivors.all(family => family.all_agree(state, outcome))
       }
       :unexplained => panic("it's in the vocabulary")
     }
@@ -56,7 +55,7 @@ test "too few experiments never give a wrong answer" (seed: u32, count: u8) {
   hidden = member_of(vocabulary.families[rng.below(vocabulary.families.size)], edit rng)
   match verdict_on(hidden, Int(count) % 8, edit rng) {
     :explained(found) => expect found == hidden
-    :ambiguous(rivals) => expect rivals.has_more or rivals.listed.has(hidden)
+    :ambiguous(survivors) => expect survivors.any(family => family.has(hidden))
     :unexplained => panic("it's in the vocabulary")
   }
 }

@@ -1,11 +1,8 @@
 // All that is known about one opcode: the candidates that have survived every observation of it.
 import ./family { Family }
-import ./instruction { Instruction }
 import ./machine { Outcome, State }
-import ./verdict { Rivals, Verdict }
+import ./verdict { Verdict }
 import ./vocabulary
-
-const most_rivals_listed = 16
 
 // An observation that ruled something out.
 pub data Clue { before: State, after: Outcome, survivors_left: Int }
@@ -32,11 +29,9 @@ pub fn Study.observe(edit self, before: State, after: Outcome) {
 }
 
 pub fn Study.verdict(self) -> Verdict {
-  var found = List<Instruction>()
-  for family in @survivors { family.add_members(edit found, most_rivals_listed + 1) }
-  if found.is_empty() { return :unexplained }
-  if found.size == 1 { return :explained(found[0]) }
-  has_more = found.size > most_rivals_listed
-  found.truncate(most_rivals_listed)
-  :ambiguous(Rivals { listed: found, has_more })
+  match @survivors {
+    [] => :unexplained
+    [family] if family.size() == 1 => :explained(family.first_member())
+    else => :ambiguous(@survivors)
+  }
 }

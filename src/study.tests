@@ -1,4 +1,4 @@
-import ./instruction { Form }
+import ./instruction { Form, Instruction }
 import ./machine { Memory, Registers, Write }
 import ./observation { agrees }
 
@@ -11,7 +11,7 @@ fn state_with(flags: [Bool; 4], fill: u8) -> State {
 }
 
 test "with no observations, an opcode is ambiguous" {
-  expect Study.new().verdict() is :ambiguous(rivals) and rivals.has_more
+  expect Study.new().verdict() is :ambiguous(survivors) and survivors == vocabulary.families
 }
 
 test "an outcome that no candidate predicts leaves it unexplained" {
@@ -25,7 +25,7 @@ test "it stays ambiguous until each flag has been seen both ways" {
   halt = Instruction { form: Form { behavior: :halt, length: 1 } }
   var study = Study.new()
   for fill in [3, 77, 200] { study.watch(halt, state_with([false; 4], u8(fill))) }
-  expect study.verdict() is :ambiguous(rivals) and rivals.listed.size == 16 and not rivals.has_more
+  expect study.verdict() is :ambiguous(_) and study.survivor_count == 16
   study.watch(halt, state_with([true; 4], 0))
   expect study.verdict() == :explained(halt)
   expect study.observation_count == 4 and study.clues.last()?.survivors_left == 1

@@ -1,7 +1,6 @@
 // What is published about an opcode.
+import ./family { Family }
 import ./instruction { Instruction }
 
-pub type Verdict = explained(Instruction) | ambiguous(Rivals) | unexplained
-
-// After only a few experiments there may be millions of survivors, so not all are always listed.
-pub data Rivals { listed: List<Instruction>, has_more: Bool } where listed.size >= 2
+pub type Verdict = explained(Instruction) | ambiguous(Survivors) | unexplained
+pub type Survivors = List<Family> where it.size > 0, "an ambiguous opcode needs survivors"
