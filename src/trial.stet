@@ -1,0 +1,105 @@
+// Tests the emulator against the original processor, on programs that played no part in learning.
+import random { Rng }
+import ./emulator { Table }
+import ./experiment { Palette }
+import ./instruction { Form }
+import ./learner
+import ./machine { Memory, State, opcode_count }
+import ./observation { agrees }
+import ./processor { Processor }
+import ./study { Study }
+
+const program_size = 1021  // It repeats over all of memory, so a jump always lands in code.
+const steps_per_program = 200
+
+// The counts are of the last round, in which the emulator matched the original at every step.
+pub data Trial {
+  programs: Int = 0,
+  steps: Int = 0,
+  opcodes_run: Set<u8> = Set(),
+  refuted: List<u8> = [],  // These opcodes passed their experiments, and failed in earlier rounds.
+}
+
+// A program's steps are observations too. So a mismatch withdraws that opcode's description, and
+// the table that's left is tried on new programs. Each round but the last withdraws at least one.
+pub fn try_programs(edit studies: List<Study>, programs: Int, seed: Int) -> Trial {
+  var rng = random.stream(seed, opcode_count), refuted = List<u8>()
+  loop {
+    trial = try_round(edit studies, programs, edit rng)
+    if trial.refuted.is_empty() { return Trial { ..trial, refuted: refuted.sorted() } }
+    refuted.extend(trial.refuted)
+  }
+}
+
+pub fn table_of(studies: [Study]) -> Table {
+  Table { opcodes: studies.map(study => study.verdict()) }
+}
+
+fn try_round(edit studies: List<Study>, programs: Int, edit rng: Rng) -> Trial {
+  var table = table_of(studies), trial = Trial {}
+  usable = usable_opcodes(table)
+  if usable.is_empty() { return trial }
+  for index in 0..programs {
+    start = draw_program(usable[index % usable.size], usable, edit rng)
+    if table.predict(start) is none { continue }
+    trial.programs += 1
+    if run_side_by_side(table, start, edit studies, edit trial) is some(opcode) {
+      trial.refuted.push(opcode)
+      table.opcodes[opcode] = studies[opcode].verdict()
+    }
+  }
+
+  trial
+}
+
+// The original is loaded once, and then runs on its own state. Returns the opcode at which the two
+// first differ, if they do.
+fn run_side_by_side(
+  table: Table,
+  take start: State,
+  edit studies: List<Study>,
+  edit trial: Trial,
+) -> u8? {
+  var state = start
+  Processor.load(state)
+  for _ in 0..steps_per_program {
+    opcode = state.opcode()
+    effect = table.predict(state) else break
+    after = learner.watch_step(edit studies[opcode], state)
+    if not agrees(effect, state, after) { return opcode }
+    trial.steps += 1
+    trial.opcodes_run.add(opcode)
+    if not emulator.apply(effect, edit state) { break }
+  }
+
+  none
+}
+
+fn usable_opcodes(table: Table) -> List<(u8, Form)> {
+  var usable = List<(u8, Form)>()
+  for opcode, verdict in table.opcodes {
+    match verdict {
+      :explained(instruction) => usable.push((u8(opcode), instruction.form))
+      :ambiguous(survivors) => usable.push((u8(opcode), survivors[0].form))
+      :unexplained => {}
+    }
+  }
+
+  usable
+}
+
+// The caller chooses the first instruction, so that every opcode gets its turn.
+fn draw_program(first: (u8, Form), usable: [(u8, Form)], edit rng: Rng) -> State {
+  palette = Palette.draw(edit rng)
+  registers = palette.registers(edit rng)
+  var memory = Memory { pattern: List.filled_by(program_size, _ => palette.byte(edit rng)) }
+  var offset: u16 = first.1.length
+  while offset < program_size {
+    (opcode, form) = usable[rng.below(usable.size)]
+    memory.plant(registers.pc +% offset, opcode)
+    offset += form.length
+  }
+
+  memory.plant(registers.pc, first.0)
+  State { registers, memory }
+}
