@@ -1,0 +1,232 @@
+// Puts an instruction into words. The legend in pages.stet explains this notation to the reader.
+import ./arithmetic { Binary, FlagRule, Unary }
+import ./instruction {
+  Address, Behavior, ByteOrder, Condition, Form, Pair, Place, Source, Stack, Target,
+}
+import ./machine { Register }
+
+// As an assembler might have it, such as "ADD A, [nn+X]".
+pub fn syntax(behavior: Behavior) -> Text {
+  match behavior {
+    :nothing => "NOP"
+    :halt => "HALT"
+    :binary(operation, to, from) => "{operation.mnemonic} {place_name(to)}, {source_name(from)}"
+    :unary(operation, place) => "{operation.mnemonic} {place_name(place)}"
+    :exchange(first, second) => "XCHG {place_name(first)}, {place_name(second)}"
+    :increment_pair(pair) => "INC {pair_name(pair)}"
+    :decrement_pair(pair) => "DEC {pair_name(pair)}"
+    :push(register, _) => "PUSH {register.label}"
+    :pop(register, _) => "POP {register.label}"
+    :load_sp(_) => "MOV SP, nn"
+    :jump(condition, target) => "JMP{suffix(condition)} {target_name(target)}"
+    :count_down(counter, target) => "DJNZ {counter.label}, {target_name(target)}"
+    :call(condition, target, _, _) => "CALL{suffix(condition)} {target_name(target)}"
+    :come_back(condition, _, _) => "RET{suffix(condition)}"
+  }
+}
+
+// What it does apart from the flags, as steps that happen in order.
+pub fn meaning(behavior: Behavior) -> Text {
+  match behavior {
+    :nothing => "PC ← next"
+    :halt => "PC stays where it is"
+    :binary(operation, to, from) =>
+      assignment(operation.stores, to, binary_formula(operation, place_name(to), source_name(from)))
+    :unary(operation, place) =>
+      assignment(operation.stores, place, unary_formula(operation, place_name(place)))
+    :exchange(first, second) => "{place_name(first)} ↔ {place_name(second)}"
+    :increment_pair(pair) => "{pair_name(pair)} ← {pair_name(pair)} + 1"
+    :decrement_pair(pair) => "{pair_name(pair)} ← {pair_name(pair)} - 1"
+    :push(register, stack) => pushing(stack, register.label)
+    :pop(register, stack) => popping(stack, register.label)
+    :load_sp(_) => "SP ← nn"
+    :jump(condition, target) => provided(condition, jumping(target))
+    :count_down(counter, target) =>
+      "{counter.label} ← {counter.label} - 1; if {counter.label} ≠ 0: {jumping(target)}"
+    :call(condition, target, stack, order) => {
+      (first, second) = halves(order)
+      provided(
+        condition,
+        "{pushing(stack, "{second} byte of next")}; {pushing(stack, "{first} byte of next")}; {jumping(target)}",
+      )
+    }
+    :come_back(condition, stack, order) => {
+      (first, second) = halves(order)
+      provided(
+        condition,
+        "{popping(stack, "{first} byte of PC")}; {popping(stack, "{second} byte of PC")}",
+      )
+    }
+  }
+}
+
+pub table flag_effect(rule: FlagRule) -> Str {
+  :unchanged   => "unchanged"
+  :cleared     => "cleared"
+  :set         => "set"
+  :toggled     => "inverted"
+  :zero        => "result is zero"
+  :negative    => "bit 7 of result"
+  :even_parity => "result has even parity"
+  :carry       => "carry"
+  :no_carry    => "no carry"
+  :half_carry  => "half carry"
+  :overflow    => "signed overflow"
+}
+
+// What each byte after the opcode holds.
+pub fn operand_bytes(form: Form) -> List<Text> {
+  var held = match form.behavior {
+    :binary(_, to, :place(from)) | :exchange(to, from) => place_bytes([to, from])
+    :binary(_, to, from) => place_bytes([to]) + [source_name(from)]
+    :unary(_, place) => place_bytes([place])
+    :load_sp(order) => word_bytes(order)
+    :jump(_, target) | :count_down(_, target) | :call(_, target, _, _) => target_bytes(target)
+    :nothing | :halt | :increment_pair(_) | :decrement_pair(_) => []
+    :push(_, _) | :pop(_, _) | :come_back(_, _, _) => []
+  }
+
+  held.grow_to(form.length - 1, "ignored")
+  held
+}
+
+fn place_bytes(places: [Place]) -> List<Text> {
+  var fields = List<Text>()
+  for place in places {
+    match place {
+      :register(_) | :memory(:pair(_)) => {}
+      :field(field) => fields.push_unique("{place_name(place)} in bits {2 * field + 1}-{2 * field}")
+      :memory(:absolute(order, _)) => return word_bytes(order)
+      :memory(:zero_page(_) | :stack_offset) => return ["n"]
+    }
+  }
+
+  if fields.is_empty() { [] } else { [fields.join(" and ")] }
+}
+
+fn target_bytes(target: Target) -> List<Text> {
+  match target {
+    :absolute(order) | :indirect(order) => word_bytes(order)
+    :pair(_) => []
+    :relative_to_next | :relative_to_opcode => ["d"]
+  }
+}
+
+fn word_bytes(order: ByteOrder) -> List<Text> {
+  (first, second) = halves(order)
+  ["{first} byte of nn", "{second} byte of nn"]
+}
+
+fn halves(order: ByteOrder) -> (Str, Str) {
+  if order is :low_first { ("low", "high") } else { ("high", "low") }
+}
+
+fn pair_name(pair: Pair) -> Text { "{pair.high.label}{pair.low.label}" }
+
+fn place_name(place: Place) -> Text {
+  match place {
+    :register(register) => register.label
+    :field(field) => "r{field}"
+    :memory(address) => "[{address_name(address)}]"
+  }
+}
+
+fn address_name(address: Address) -> Text {
+  match address {
+    :absolute(_, index) => "nn{plus(index)}"
+    :zero_page(index) => "zp n{plus(index)}"
+    :pair(pair) => pair_name(pair)
+    :stack_offset => "SP+n"
+  }
+}
+
+fn plus(index: Register?) -> Text {
+  if index is some(register) { "+{register.label}" } else { "" }
+}
+
+fn source_name(source: Source) -> Text {
+  if source is :place(place) { place_name(place) } else { "k" }
+}
+
+fn target_name(target: Target) -> Text {
+  match target {
+    :absolute(_) => "nn"
+    :indirect(_) => "[nn]"
+    :pair(pair) => pair_name(pair)
+    :relative_to_next => "next+d"
+    :relative_to_opcode => "here+d"
+  }
+}
+
+fn jumping(target: Target) -> Text {
+  :indirect(order) = target else return "PC ← {target_name(target)}"
+  "PC ← the word that was at nn, {halves(order).0} byte first"
+}
+
+fn pushing(stack: Stack, value: Str) -> Text {
+  if stack is :full { "SP ← SP - 1; [SP] ← {value}" } else { "[SP] ← {value}; SP ← SP - 1" }
+}
+
+fn popping(stack: Stack, place: Str) -> Text {
+  if stack is :full { "{place} ← [SP]; SP ← SP + 1" } else { "SP ← SP + 1; {place} ← [SP]" }
+}
+
+// Returns a mnemonic's suffix, and the test that it stands for.
+fn condition_words(condition: Condition) -> (Text, Text)? {
+  match condition {
+    :always => none
+    :flag(flag, true) => (flag.label, "{flag.label} = 1")
+    :flag(flag, false) => ("N{flag.label}", "{flag.label} = 0")
+    :less => ("LT", "N ≠ V")
+    :not_less => ("GE", "N = V")
+    :greater => ("GT", "Z = 0 and N = V")
+    :not_greater => ("LE", "Z = 1 or N ≠ V")
+    :higher => ("HI", "C = 0 and Z = 0")
+    :not_higher => ("LS", "C = 1 or Z = 1")
+  }
+}
+
+fn suffix(condition: Condition) -> Text {
+  if condition_words(condition) is some((letters, _)) { ".{letters}" } else { "" }
+}
+
+fn provided(condition: Condition, steps: Str) -> Text {
+  if condition_words(condition) is some((_, test)) { "if {test}: {steps}" } else { steps }
+}
+
+fn assignment(stores: Bool, to: Place, formula: Str) -> Text {
+  if stores { "{place_name(to)} ← {formula}" } else { "{formula}, for the flags alone" }
+}
+
+fn binary_formula(operation: Binary, left: Str, right: Str) -> Text {
+  match operation {
+    :move => right
+    :add => "{left} + {right}"
+    :add_with_carry => "{left} + {right} + C"
+    :subtract | :compare => "{left} - {right}"
+    :subtract_with_borrow => "{left} - {right} - C"
+    :subtract_with_carry => "{left} - {right} - (1 - C)"
+    :bit_and | :test_bits => "{left} and {right}"
+    :bit_or => "{left} or {right}"
+    :bit_xor => "{left} xor {right}"
+  }
+}
+
+fn unary_formula(operation: Unary, value: Str) -> Text {
+  match operation {
+    :clear => "0"
+    :increment => "{value} + 1"
+    :decrement => "{value} - 1"
+    :invert => "not {value}"
+    :negate => "0 - {value}"
+    :shift_left => "{value} shifted left, with 0 into bit 0"
+    :shift_right => "{value} shifted right, with 0 into bit 7"
+    :shift_right_signed => "{value} shifted right, keeping bit 7"
+    :rotate_left => "{value} rotated left"
+    :rotate_right => "{value} rotated right"
+    :rotate_left_through_carry => "{value} shifted left, with C into bit 0"
+    :rotate_right_through_carry => "{value} shifted right, with C into bit 7"
+    :swap_nibbles => "{value} with its nibbles swapped"
+    :inspect => value
+  }
+}
