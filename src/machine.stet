@@ -29,8 +29,11 @@ pub fn Registers.flag(self, flag: Flag) -> Bool { @flags[Int(flag)] }
 // For example, "A=01 B=02 X=03 Y=04 SP=fffe PC=0100 flags=Z-C-".
 pub fn Registers.summary(self) -> Text {
   general = Register.all.map(register => "{register.label}={@get(register).hex(2)}").join(" ")
-  flags = Flag.all.map(flag => if @flag(flag) { flag.label } else { "-" }).join("")
-  "{general} SP={@sp.hex(4)} PC={@pc.hex(4)} flags={flags}"
+  "{general} SP={@sp.hex(4)} PC={@pc.hex(4)} flags={@flag_letters()}"
+}
+
+pub fn Registers.flag_letters(self) -> Text {
+  Flag.all.map(flag => if @flag(flag) { flag.label } else { "-" }).join("")
 }
 
 pub const opcode_count = 256

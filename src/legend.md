@@ -1,0 +1,23 @@
+## How to read the pages
+
+Opcodes, addresses and the values in registers and memory are in hexadecimal. Bytes wrap at 8 bits,
+and addresses at 16.
+
+| Notation | Meaning |
+|-|-|
+| `A`, `B`, `X`, `Y` | The byte registers. `XY` is a pair of them, with the high byte first. |
+| `k` | A constant byte in the instruction |
+| `n`, `nn` | An unsigned byte, or a word, in the instruction |
+| `d` | A signed byte in the instruction |
+| `r0` to `r3` | The register that two bits of the instruction name: 0 is A, 1 is B, 2 is X and 3 is Y |
+| `[nn+X]` | The byte at an address |
+| `[zp n+X]` | The same, but the address wraps within the zero page, 0000 to 00ff |
+| `here`, `next` | This instruction's address, and the one just past it. PC goes to `next` unless the page says otherwise. |
+
+Operands are read, and their addresses worked out, before anything changes. A flag that's described
+by a test, such as "result is zero", is set if that's true and cleared if it isn't. A subtraction's
+carry is its borrow, and a shift's or a rotation's is the bit that left the end. The half carry is
+the one between bits 3 and 4. A left shift overflows if bit 7 changes.
+
+Each page ends with the observations that ruled candidates out. If several groups of candidates
+survive, or a flag has several rules, every combination shown fits what was seen.

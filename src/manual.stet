@@ -1,0 +1,167 @@
+// Writes the reference pages, as one Markdown document.
+import ./family { Family }
+import ./machine { Flag, Register }
+import ./notation
+import ./study { Clue, Study }
+import ./trial { Trial }
+import ./verdict { Survivors, Verdict }
+import ./vocabulary
+
+const legend: Str = embed "legend.md"
+
+// A page shows this many groups of survivors. The emulator's table has them all.
+const most_families_shown = 6
+
+pub fn write(studies: [Study], trial: Trial) -> Text {
+  verdicts = studies.map(study => study.verdict())
+  var text =
+    "# Processor reference\n\n{summary(studies, trial)}\n\n{opcode_map(verdicts)}\n{legend}"
+  for opcode, study in studies {
+    text.add("\n{page(u8(opcode), verdicts[opcode], study, trial.refuted.has(u8(opcode)))}")
+  }
+
+  text
+}
+
+pub fn summary(studies: [Study], trial: Trial) -> Text {
+  var explained = 0, ambiguous = List<u8>(), unexplained = List<u8>()
+  for opcode, study in studies {
+    match study.verdict() {
+      :explained(_) => explained += 1
+      :ambiguous(_) => ambiguous.push(u8(opcode))
+      :unexplained => unexplained.push(u8(opcode))
+    }
+  }
+
+  var lines: List<Text> = [
+    "- Observed steps: {studies.sum(study => study.observation_count).with_commas()}",
+    "- Explained: {explained}",
+    "- Ambiguous: {counted(ambiguous)}",
+    "- Unexplained: {counted(unexplained)}",
+  ]
+
+  if not trial.refuted.is_empty() {
+    lines.push("- Withdrawn after failing in a program: {counted(trial.refuted)}")
+  }
+
+  lines.push(
+    if trial.programs == 0 {
+      "- The emulator wasn't tested on any program."
+    } else {
+      "- The emulator matched the original on {trial.programs.with_noun("fresh program", "fresh programs")}: {trial.steps.with_noun("step", "steps")} of {trial.opcodes_run.size.with_noun("opcode", "opcodes")}."
+    }
+  )
+
+  lines.join("\n")
+}
+
+fn counted(opcodes: [u8]) -> Text {
+  if opcodes.is_empty() { "0" } else { "{opcodes.size} ({hex_bytes(opcodes)})" }
+}
+
+fn hex_bytes(bytes: [u8]) -> Text { bytes.map(byte => byte.hex(2)).join(" ") }
+
+fn row(cells: [Text]) -> Text { "| {cells.join(" | ")} |\n" }
+fn header(titles: [Text]) -> Text { "{row(titles)}{"|-".repeat(titles.size)}|\n" }
+
+fn opcode_map(verdicts: [Verdict]) -> Text {
+  var text = "## Opcode map\n\n" + header([""] + List.filled_by(8, column => "+{column}"))
+  for start in 0..verdicts.size by 8 {
+    links = List.filled_by(8, i => "[{title(verdicts[start + i])}](#opcode-{(start + i).hex(2)})")
+    text.add(row(["**{start.hex(2)}**"] + links))
+  }
+
+  text
+}
+
+fn title(verdict: Verdict) -> Text {
+  match verdict {
+    :explained(instruction) => "`{notation.syntax(instruction.form.behavior)}`"
+    :ambiguous(_) => "*ambiguous*"
+    :unexplained => "*unexplained*"
+  }
+}
+
+fn page(opcode: u8, verdict: Verdict, study: Study, was_withdrawn: Bool) -> Text {
+  observations = study.observation_count.with_noun("observation", "observations")
+  body: Text = match verdict {
+    :explained(instruction) => "{description(Family.of(instruction))}\n**Explained.** No other candidate agrees with the {observations} of it.\n"
+    :ambiguous(survivors) => "**Ambiguous.** {study.survivor_count.with_commas()} candidates agree with the {observations} of it.\n{alternatives(survivors)}"
+    :unexplained => {
+      how = if was_withdrawn {
+        " It passed its experiments, and then failed in a program."
+      } else {
+        ""
+      }
+
+      "**Unexplained.** No candidate agrees with the {observations} of it.{how}\n"
+    }
+  }
+
+  "## Opcode {opcode.hex(2)}\n\n{body}\n{evidence(study.clues)}"
+}
+
+fn alternatives(survivors: Survivors) -> Text {
+  var text = ""
+  for family in survivors.first_items(most_families_shown) { text.add("\n{description(family)}") }
+  left_out = survivors[min(most_families_shown, survivors.size)..].sum(family => family.size())
+  if left_out > 0 {
+    text.add("\nThe other {left_out.with_commas()} are in the emulator's table.\n")
+  }
+
+  text
+}
+
+fn description(family: Family) -> Text {
+  behavior = family.form.behavior
+  bytes = ["opcode"] + notation.operand_bytes(family.form)
+  caveat = if vocabulary.shows_length(behavior) {
+    ""
+  } else {
+    " (unused bytes after it wouldn't show)"
+  }
+
+  effects =
+    family.rule_sets.map(set => set.rules().map(rule => notation.flag_effect(rule)).join(", *or* "))
+  """
+    ### `{notation.syntax(behavior)}`
+
+    - Length: {bytes.size}{caveat}
+    - Bytes: {bytes.join(", ")}
+    - Operation: `{notation.meaning(behavior)}`
+
+    {header(Flag.all.map(flag => "{flag.label}"))}{row(effects)}
+    """
+}
+
+fn evidence(clues: [Clue]) -> Text {
+  if clues.is_empty() { return "" }
+  var text = header(["Bytes at PC", "Before", "Changes", "Candidates left"])
+  for clue in clues {
+    code = [clue.before.code(0), clue.before.code(1), clue.before.code(2)]
+    text.add(row([
+      "`{hex_bytes(code)}`",
+      "`{clue.before.registers.summary()}`",
+      changes(clue),
+      clue.survivors_left.with_commas(),
+    ]))
+  }
+
+  text
+}
+
+fn changes(clue: Clue) -> Text {
+  (before, after) = (clue.before.registers, clue.after.registers)
+  var parts = List<Text>()
+  for register in Register.all {
+    if after.get(register) != before.get(register) {
+      parts.push("{register.label}={after.get(register).hex(2)}")
+    }
+  }
+
+  if after.sp != before.sp { parts.push("SP={after.sp.hex(4)}") }
+  if after.pc != before.pc { parts.push("PC={after.pc.hex(4)}") }
+  if after.flags != before.flags { parts.push("flags={after.flag_letters()}") }
+  for write in clue.after.writes { parts.push("[{write.address.hex(4)}]={write.value.hex(2)}") }
+  if parts.is_empty() { "none" } else { "`{parts.join(" ")}`" }
+}
