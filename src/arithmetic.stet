@@ -111,6 +111,12 @@ pub type FlagRule =
 // A set of flag rules, with a bit for each in the order above.
 pub data RuleSet { bits: u16 } where bits < 1 << 11
 
+// In a file, it's a list of the rules' names.
+pub RuleSet is StandIn {
+  fn stand_in(self) -> List<FlagRule> { @rules() }
+  fn from_stand_in(take rules: List<FlagRule>) -> RuleSet? { RuleSet.of(rules) }
+}
+
 pub fn RuleSet.of(rules: [FlagRule]) -> RuleSet {
   var bits: u16 = 0
   for rule in rules { bits |= u16(1) << Int(rule) }

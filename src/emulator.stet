@@ -1,4 +1,5 @@
 // A table-driven emulator. All that it knows of a processor is a verdict for each opcode.
+import json { Json }
 import ./instruction { Effect }
 import ./machine { State, opcode_count }
 import ./verdict { Survivors, Verdict }
@@ -7,6 +8,8 @@ must not panic
 
 pub data Table { opcodes: List<Verdict> }
   where opcodes.size == opcode_count, "there have to be 256 opcodes"
+
+pub Table is Json { is_saved = true }
 
 // Returns what the next step does, or none if the table doesn't settle that. An ambiguous opcode
 // can still run, on a state where all of its survivors do the same thing.
