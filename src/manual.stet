@@ -76,7 +76,7 @@ fn opcode_map(verdicts: [Verdict]) -> Text {
 
 fn title(verdict: Verdict) -> Text {
   match verdict {
-    :explained(instruction) => "`{notation.syntax(instruction.form.behavior)}`"
+    :explained(instruction) => "`{notation.name(Family.of(instruction))}`"
     :ambiguous(_) => "*ambiguous*"
     :unexplained => "*unexplained*"
   }
@@ -124,7 +124,7 @@ fn description(family: Family) -> Text {
   effects =
     family.rule_sets.map(set => set.rules().map(rule => notation.flag_effect(rule)).join(", *or* "))
   """
-    ### `{notation.syntax(behavior)}`
+    ### `{notation.name(family)}`
 
     - Length: {bytes.size}{caveat}
     - Bytes: {bytes.join(", ")}

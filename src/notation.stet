@@ -1,12 +1,23 @@
 // Puts an instruction into words. The legend in pages.stet explains this notation to the reader.
-import ./arithmetic { Binary, FlagRule, Unary }
+import ./arithmetic { Binary, FlagRule, RuleSet, Unary }
+import ./family { Family }
 import ./instruction {
   Address, Behavior, ByteOrder, Condition, Form, Pair, Place, Source, Stack, Target,
 }
-import ./machine { Register }
+import ./machine { Flag, Register }
+
+// One that only changes flags is named for them, as in "FLAGS C", since it isn't a NOP.
+pub fn name(family: Family) -> Text {
+  changed = Flag.all.filter(flag => family.rule_sets[Int(flag)] != RuleSet.of([:unchanged]))
+  if family.form.behavior is not :nothing or changed.is_empty() {
+    return syntax(family.form.behavior)
+  }
+
+  "FLAGS {changed.map(flag => flag.label).join(", ")}"
+}
 
 // As an assembler might have it, such as "ADD A, [nn+X]".
-pub fn syntax(behavior: Behavior) -> Text {
+fn syntax(behavior: Behavior) -> Text {
   match behavior {
     :nothing => "NOP"
     :halt => "HALT"

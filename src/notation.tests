@@ -1,3 +1,4 @@
+import ./instruction { Instruction }
 import ./vocabulary
 
 fn words(behavior: Behavior, length: u16) -> Text {
@@ -34,4 +35,11 @@ test "the words identify the form, and account for each of its bytes" {
     expect forms.get_or_insert(words(form.behavior, form.length), form) == form
     expect operand_bytes(form).size == form.length - 1
   }
+}
+
+test "an instruction that changes flags isn't called NOP" {
+  form = Form { behavior: :nothing, length: 1 }
+  expect name(Family.of(Instruction { form })) == "NOP"
+  expect name(Family.of(Instruction { form, flag_rules: [:set, :unchanged, :toggled, :unchanged] }))
+    == "FLAGS Z, C"
 }
