@@ -1,7 +1,7 @@
 // A table-driven emulator. All that it knows of a processor is a verdict for each opcode.
 import json { Json }
 import ./instruction { Effect }
-import ./machine { State, opcode_count }
+import ./machine { State, memory_size, opcode_count }
 import ./verdict { Survivors, Verdict }
 
 must not panic
@@ -38,9 +38,9 @@ pub inline fn apply(effect: Effect, edit state: State) -> Bool {
 }
 
 pub type Stop = halted | out_of_steps | unexplained | ambiguous
-pub data Run { steps: Size, stop: Stop }
+pub data Run { steps: Int, stop: Stop }
 
-pub fn Table.run(self, edit state: State, max_steps: Size) -> Run {
+pub fn Table.run(self, edit state: State, max_steps: Int) -> Run {
   for steps in 0..max_steps {
     effect = @predict(state) else return Run {
       steps,
@@ -51,4 +51,23 @@ pub fn Table.run(self, edit state: State, max_steps: Size) -> Run {
   }
 
   Run { steps: max_steps, stop: :out_of_steps }
+}
+
+// Says why the run ended, and lists the registers and each byte of memory that changed.
+pub fn Run.report(self, start: State, end: State) -> Text {
+  opcode = end.opcode().hex(2)
+  ending: Text = match @stop {
+    :halted => "Halted"
+    :out_of_steps => "Still running"
+    :unexplained => "Stopped at unexplained opcode {opcode}"
+    :ambiguous => "Stopped at ambiguous opcode {opcode}, whose survivors disagree here,"
+  }
+
+  var text = "{ending} after {@steps.with_noun("step", "steps")}\n{end.registers.summary()}"
+  for address in 0..memory_size {
+    value = end.memory.read(u16(address))
+    if value != start.memory.read(u16(address)) { text.add("\n[{address.hex(4)}]={value.hex(2)}") }
+  }
+
+  text
 }

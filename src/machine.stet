@@ -69,6 +69,14 @@ fn repeated(pattern: Pattern) -> Pattern {
 
 pub data State { registers: Registers, memory: Memory }
 
+// Everything else is zero. Returns none if the program doesn't fit.
+pub fn State.with_program(program: [u8], origin: u16) -> State? {
+  if program.size > memory_size - Int(origin) { return none }
+  var bytes = List.filled(memory_size, u8(0))
+  bytes[origin..Int(origin) + program.size].copy_from(program)
+  State { registers: Registers { pc: origin }, memory: Memory { pattern: bytes } }
+}
+
 // Returns the byte that is this far into the instruction at PC.
 pub fn State.code(self, offset: u16) -> u8 { @memory.read(@registers.pc +% offset) }
 pub fn State.opcode(self) -> u8 { @code(0) }

@@ -1,9 +1,12 @@
 // missing-manual learn FOLDER
+// missing-manual run TABLE PROGRAM
 import cli
 import io
 import json
 import system
+import ./emulator { Table }
 import ./learner
+import ./machine { State, memory_size }
 import ./manual
 import ./processor { Broken, Processor }
 import ./trial
@@ -12,6 +15,8 @@ import ./wren { Wren }
 // Works out what an unknown processor's opcodes do, and writes its manual and its emulator.
 type Action =
   | learn(folder: cli.File, Learn)  // experiment, and write manual.md and table.json in FOLDER
+  // run a binary PROGRAM on the emulator in TABLE
+  | run(table: cli.File, program: cli.File, Emulate)
 
 Action is cli.Cli
 
@@ -22,6 +27,24 @@ data Learn {
   programs: Count = 1000,    // how many fresh programs to test the emulator on
   seed: Int = 1,             // chooses the experiments and the programs
 }
+
+data Emulate {
+  origin: Origin = Origin { address: 0 },  // where the program is loaded and starts, in hexadecimal
+  steps: Count?,                           // stop after this many, if it hasn't halted
+}
+
+data Origin { address: u16 }
+
+Origin is Shown {
+  fn text(self) -> Text { @address.hex(4) }
+}
+
+Origin is FromText {
+  misfit = "must be 0000 to ffff"
+  fn read(text: Str) -> Origin? { Origin { address: try u16.of(try text.parse_digits(16)) } }
+}
+
+data BadInput { reason: Text }
 
 fn learn(folder: Path, options: Learn) -> u8 {
   io.make_folders(folder)
@@ -37,15 +60,32 @@ fn study_and_publish(folder: Path, options: Learn) {
   Console.print(manual.summary(studies, tried))
 }
 
+fn run(table_file: Path, program_file: Path, options: Emulate) -> u8 {
+  table = json.decode_strict<Table>(io.read(table_file)) catch json.Error(e) {
+    fail BadInput { reason: "the table isn't valid: {e}" }
+  }
+
+  program = io.read(program_file, max_bytes: memory_size)
+  start = State.with_program(program, options.origin.address)
+    else fail BadInput { reason: "the program runs past the end of memory" }
+
+  var state = copy start
+  ended = table.run(edit state, options.steps else Int.max_value())
+  Console.print(ended.report(start, state))
+  if ended.stop is :halted { 0 } else { 1 }
+}
+
 fn main() -> u8 {
   action = cli.read<Action>("missing-manual") catch e { return cli.report(e) }
   {
     match action {
       :learn(folder, options) => learn(folder.path(), options)
+      :run(table, program, options) => run(table.path(), program.path(), options)
     }
   } catch e {
     match e {
       io.Error(reason) => io.report(2, "missing-manual: {reason}")
+      BadInput(bad) => io.report(2, "missing-manual: {system.unquoted_line(bad.reason)}")
       Broken(broken) =>
         io.report(3, "missing-manual: the processor failed: {system.unquoted_line(broken.reason)}")
     }

@@ -41,3 +41,51 @@ test "a bad folder or option is refused" with scenarios {
     expect run_command("--help").stdout.contains("usage")
   })
 }
+
+// MOV B, 0a; ADD A, B; DJNZ B, back to the ADD; MOV [zp 80], A; HALT
+const sum_to_ten: [u8; 8] = [0x41, 0x0a, 0x81, 0x11, 0xfd, 0x64, 0x80, 0x01]
+
+test "run emulates a program from the learned table" with scenarios {
+  with_tool(() => {
+    expect run_command("learn out {quick}").exit_code == 0
+    write_file("sum", sum_to_ten)
+    expect run_command("run out/table.json sum --origin fff8") == CommandResult {
+      stdout: "Halted after 23 steps\nA=37 B=00 X=00 Y=00 SP=0000 PC=ffff flags=----\n[0080]=37\n",
+    }
+
+    expect run_command("run out/table.json sum --steps 2") == CommandResult {
+      exit_code: 1,
+      stdout: "Still running after 2 steps\nA=0a B=0a X=00 Y=00 SP=0000 PC=0003 flags=----\n",
+    }
+
+    write_file("multiply", [u8(0x00), 0x0f])
+    stopped = run_command("run out/table.json multiply")
+    expect stopped.exit_code == 1
+    expect stopped.stdout.starts_with("Stopped at unexplained opcode 0f after 1 step\n")
+
+    expect run_command("run out/table.json sum --origin fff9") == CommandResult {
+      exit_code: 2,
+      stderr: "missing-manual: the program runs past the end of memory\n",
+    }
+
+    expect run_command("run out/table.json sum --origin 10000").exit_code == 2
+  })
+}
+
+test "a damaged table is refused" with scenarios {
+  form = `"form":{"behavior":"nothing","length":1}`
+  last = each(
+    "",
+    `,{"ambiguous":[]}`,
+    `,{"ambiguous":[{` + form + `,"rule_sets":[["set"],[],["set"],["set"]]}]}`,
+    `,{"explained":{"form":{"behavior":"nothing","length":4}}}`,
+    `,{"explained":{"form":{"behavior":{"unary":["clear",{"field":4}]},"length":2}}}`,
+  )
+
+  with_tool(() => {
+    write_file("table", `{"opcodes":[` + List.filled(255, `"unexplained"`).join(",") + last + "]}")
+    result = run_command("run table file")
+    expect result.exit_code == 2
+      and result.stderr.starts_with("missing-manual: the table isn't valid: ")
+  })
+}
