@@ -2,7 +2,7 @@
 import random { Rng }
 import ./experiment
 import ./machine { Outcome, State, opcode_count }
-import ./processor { Processor }
+import ./processor { Broken, Processor }
 import ./study { Study }
 
 // Each opcode has its own random numbers, so what one does can't change another's experiments.
@@ -39,7 +39,10 @@ fn study_opcode(opcode: u8, experiments: Int, edit rng: Rng) -> Study {
 // Steps the processor, which has to be in the state `before`. Every step is taken here, so none can
 // go unrecorded.
 pub fn watch_step(edit study: Study, before: State) -> Outcome {
-  after = processor.step()
+  after = processor.step() catch e {
+    fail Broken { reason: "at opcode {before.opcode().hex(2)}, {e.reason}" }
+  }
+
   study.observe(before, after)
   after
 }

@@ -4,6 +4,7 @@ import cli
 import io
 import json
 import system
+import ./attached { Attached }
 import ./emulator { Table }
 import ./learner
 import ./machine { State, memory_size }
@@ -23,6 +24,8 @@ Action is cli.Cli
 type Count = Int where it >= 0
 
 data Learn {
+  processor: cli.Setting?,   // a program that steps the processor, in place of the built-in one
+  timeout: Duration = 10s,   // how long to wait for each of its answers
   experiments: Count = 500,  // how many to run on each opcode
   programs: Count = 1000,    // how many fresh programs to test the emulator on
   seed: Int = 1,             // chooses the experiments and the programs
@@ -48,7 +51,14 @@ data BadInput { reason: Text }
 
 fn learn(folder: Path, options: Learn) -> u8 {
   io.make_folders(folder)
-  with Processor = Wren.new() { study_and_publish(folder, options) }
+  if options.processor is some(program) {
+    with Processor = Attached.start(program.setting(), options.timeout) {
+      study_and_publish(folder, options)
+    }
+  } else {
+    with Processor = Wren.new() { study_and_publish(folder, options) }
+  }
+
   0
 }
 

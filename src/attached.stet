@@ -1,0 +1,58 @@
+// A processor that another program single-steps, by lines on its standard input and output.
+import codec
+import exec
+import net
+import streams
+import system
+import tasks
+import ./machine { State }
+import ./processor { Broken, Processor }
+import ./protocol
+
+// Dropping it ends the program.
+pub type Attached {
+  child: exec.Child,
+  input: net.ConnId,
+  output: net.ConnId,
+  lines: streams.LineReader,
+  timeout: Duration,
+  unsent: Text = "",  // A load has no answer, so it goes out along with the next step.
+}
+
+pub fn Attached.start(program: Setting, timeout: Duration) -> Attached {
+  options = exec.Start {
+    input: :pipe,
+    output: :pipe,
+    error: :inherit,
+    input_permit: exec.any_input(),
+  }
+
+  child = match exec.start("{program}", options) {
+    :started(started) => started
+    :not_runnable => fail Broken { reason: "its program can't be run" }
+    :failed(cause) => fail Broken { reason: "its program didn't start: {cause}" }
+  }
+
+  input = Exec.stream(child, :input) else panic("the input is a pipe")
+  output = Exec.stream(child, :output) else panic("the output is a pipe")
+  Attached { child, input, output, lines: streams.LineReader.new(system.no_limit), timeout }
+}
+
+pub Attached is Processor {
+  fn load(edit self, state: State) { @unsent = protocol.load_line(state) }
+
+  fn step(edit self) -> Processor.step {
+    has_answered = tasks.limit_waits(@timeout, () => {
+      @input.add(replace(edit @unsent, "") + "step\n")
+      @output.next_line(edit @lines)
+    }) catch e {
+      return :broken("it didn't answer: {e}")
+    }
+
+    if not has_answered { return :broken("it quit") }
+    outcome = protocol.parse_outcome(@lines.line())
+      else return :broken("its answer isn't a state: {codec.escape_bytes(@lines.line())}")
+
+    :stepped(outcome)
+  }
+}

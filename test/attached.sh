@@ -1,0 +1,43 @@
+#!/bin/sh
+# Runs the built program, $PROGRAM, on processors that are other programs.
+set -eu
+heron="$(dirname "$0")/../examples/heron.py"
+
+expect_text() {
+  grep -qF -- "$2" "$1" || { echo "expected '$2' in $1, but got: $(cat "$1")"; exit 1; }
+}
+
+# Checks the page of an opcode for each of several texts.
+expect_page() {
+  sed -n "/^## Opcode $1\$/,/Candidates left/p" heron/manual.md > page
+  shift
+  for text in "$@"; do expect_text page "$text"; done
+}
+
+"$PROGRAM" learn heron --processor "$heron" --experiments 100 --programs 300 > out
+expect_text out 'Explained: 255'
+expect_text out 'Unexplained: 1 (0c)'
+expect_text out 'steps of 255 opcodes.'
+expect_page 02 'MOV A, [nn+Y]' 'opcode, high byte of nn, low byte of nn'
+expect_page 03 'MOV [BX], A'
+expect_page 05 'A ← A - B - (1 - C)' '| no carry | signed overflow |'
+expect_page 06 '| unchanged | result has even parity |'
+expect_page 07 'if Z = 0: PC ← here+d' 'Length: 2'
+expect_page 08 '[SP] ← low byte of next; SP ← SP - 1; [SP] ← high byte of next'
+
+# A processor that fails gets exit code 3, and the manual from before is left as it was.
+cp heron/manual.md before.md
+expect_failure() {
+  printf '#!/bin/sh\n%s\n' "$1" > faulty
+  chmod +x faulty
+  code=0
+  "$PROGRAM" learn heron --processor "$2" --timeout "$3" > out 2> err || code=$?
+  [ "$code" = 3 ] || { echo "$1: expected exit code 3, but got $code: $(cat err)"; exit 1; }
+  expect_text err "$4"
+  cmp heron/manual.md before.md
+}
+
+expect_failure 'read load; read step' ./faulty 60s 'at opcode 00, it quit'
+expect_failure 'echo nonsense; exec cat > /dev/null' ./faulty 60s "its answer isn't a state: nonsense"
+expect_failure 'exec sleep 60' ./faulty 200ms "it didn't answer"
+expect_failure '' ./missing 60s 'its program'
