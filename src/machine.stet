@@ -60,10 +60,16 @@ pub fn Memory.plant(edit self, address: u16, value: u8) {
   @pattern[Int(address) % @pattern.size] = value
 }
 
+// Each copy doubles the part that's filled.
 fn repeated(pattern: Pattern) -> Pattern {
-  var bytes = List<u8>()
-  bytes.reserve(memory_size)
-  while bytes.size < memory_size { bytes.extend(pattern.first_items(memory_size - bytes.size)) }
+  var bytes = List.filled(memory_size, u8(0)), filled = pattern.size
+  bytes[..filled].copy_from(pattern)
+  while filled < memory_size {
+    count = min(filled, memory_size - filled)
+    bytes.copy_items(0, filled, count)
+    filled += count
+  }
+
   bytes
 }
 
