@@ -11,6 +11,11 @@ pub data Table { opcodes: List<Verdict> }
 
 pub Table is Json { is_saved = true }
 
+// The table's JSON, with a line for each opcode, so that two tables can be compared.
+pub fn Table.text(self) -> Text {
+  "\{\"opcodes\":[\n{@opcodes.map(verdict => json.encode(verdict)).join(",\n")}\n]}\n"
+}
+
 // Returns what the next step does, or none if the table doesn't settle that. An ambiguous opcode
 // can still run, on a state where all of its survivors do the same thing.
 pub inline fn Table.predict(self, state: State) -> Effect? {

@@ -52,3 +52,8 @@ test "an ambiguous opcode runs only while its survivors agree" {
 test "survivors that differ in just a flag stop it too" {
   expect run_program([4], 1000).0 == Run { steps: 127, stop: :ambiguous }
 }
+
+test "a table reads back from its text" {
+  text = small_table().text()
+  expect json.decode_strict<Table>(text) == small_table() and text.lines().size == 258
+}

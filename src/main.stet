@@ -22,13 +22,14 @@ type Action =
 Action is cli.Cli
 
 type Count = Int where it >= 0
+type Positive = Int where it >= 1
 
 data Learn {
-  processor: cli.Setting?,   // a program that steps the processor, in place of the built-in one
-  timeout: Duration = 10s,   // how long to wait for each of its answers
-  experiments: Count = 500,  // how many to run on each opcode
-  programs: Count = 1000,    // how many fresh programs to test the emulator on
-  seed: Int = 1,             // chooses the experiments and the programs
+  processor: cli.Setting?,      // a program that steps the processor, in place of the built-in one
+  timeout: Duration = 10s,      // how long to wait for each of its answers
+  experiments: Positive = 500,  // how many to run on each opcode
+  programs: Count = 1000,       // how many fresh programs to test the emulator on
+  seed: Int = 1,                // chooses the experiments and the programs
 }
 
 data Emulate {
@@ -65,7 +66,7 @@ fn learn(folder: Path, options: Learn) -> u8 {
 fn study_and_publish(folder: Path, options: Learn) {
   var studies = learner.study_all(options.experiments, options.seed)
   tried = trial.try_programs(edit studies, options.programs, options.seed)
-  io.save("{folder}/table.json", json.pretty(json.encode(trial.table_of(studies))) + "\n")
+  io.save("{folder}/table.json", trial.table_of(studies).text())
   io.save("{folder}/manual.md", manual.write(studies, tried))
   Console.print(manual.summary(studies, tried))
 }

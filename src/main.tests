@@ -37,7 +37,8 @@ test "the seed decides the manual" with scenarios {
 test "a bad folder or option is refused" with scenarios {
   with_tool(() => {
     expect run_command("learn file/out").exit_code == 2
-    expect run_command("learn out --experiments -1").exit_code == 2
+    expect run_command("learn out --experiments 0").exit_code == 2
+    expect run_command("learn out --programs -1").exit_code == 2
     expect run_command("--help").stdout.contains("usage")
   })
 }
