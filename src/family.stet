@@ -5,7 +5,7 @@ import arrays
 import ./arithmetic { RuleSet, rules_that_set }
 import ./instruction { Form, Instruction }
 import ./machine { Outcome, State }
-import ./observation { agrees_but_for_flags }
+import ./observation { agrees, agrees_but_for_flags }
 
 pub data Family { form: Form, rule_sets: [RuleSet; 4] }
   where every i in 0..4 { not rule_sets[i].is_empty() }, "each flag needs a rule"
@@ -29,6 +29,11 @@ pub fn Family.size(self) -> Int {
 
 // Returns the members that agree with an observation, or none if no member does.
 pub inline fn Family.narrowed(self, before: State, after: Outcome) -> Family? {
+  claim every member: Instruction {
+    (result is some(kept) and kept.has(member))
+      == (@has(member) and agrees(member.execute(before), before, after))
+  }
+
   (effect, calculation) = @form.perform(before)
   if not agrees_but_for_flags(effect, before, after) { return none }
   var rule_sets = @rule_sets
@@ -42,6 +47,8 @@ pub inline fn Family.narrowed(self, before: State, after: Outcome) -> Family? {
 }
 
 pub fn Family.first_member(self) -> Instruction {
+  claim @has(result)
+
   flag_rules = [
     @rule_sets[0].first(),
     @rule_sets[1].first(),

@@ -2,8 +2,15 @@
 import ./instruction { Effect }
 import ./machine { Memory, Outcome, State, Write }
 
+must not panic
+
 // Checks every register and flag, and every byte of memory.
 pub fn agrees(predicted: Effect, before: State, after: Outcome) -> Bool {
+  claim result
+    == (predicted.registers == after.registers and every address: u16 {
+      predicted.byte_at(address, before.memory) == after.byte_at(address, before.memory)
+    })
+
   predicted.registers.flags == after.registers.flags
     and agrees_but_for_flags(predicted, before, after)
 }
