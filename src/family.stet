@@ -23,6 +23,18 @@ pub fn Family.has(self, instruction: Instruction) -> Bool {
     and @rule_sets[3].has(rules[3])
 }
 
+pub spec fn is_among(instruction: Instruction, families: [Family]) -> Bool {
+  any family in families { family.has(instruction) }
+}
+
+pub fn Family.is_single(self) -> Bool {
+  claim if result {
+    every member: Instruction { @has(member) == (member == @first_member()) }
+  }
+
+  @rule_sets.all(rule_set => rule_set.bits.is_power_of_two())
+}
+
 pub fn Family.size(self) -> Int {
   @rule_sets[0].size() * @rule_sets[1].size() * @rule_sets[2].size() * @rule_sets[3].size()
 }

@@ -1,6 +1,8 @@
 // All that is known about one opcode: the candidates that have survived every observation of it.
-import ./family { Family }
+import ./family { Family, is_among }
+import ./instruction { Instruction }
 import ./machine { Outcome, State }
+import ./observation { agrees }
 import ./verdict { Verdict }
 import ./vocabulary
 
@@ -12,6 +14,19 @@ pub type Study {
   pub readonly survivor_count: Int,
   pub readonly observation_count: Int = 0,
   pub readonly clues: List<Clue> = [],
+  pub readonly history: ProofOnly<List<Observation>> = proof_only([]),
+}
+  // The survivors are exactly the candidates that agree with everything that was observed.
+  claim every candidate: Instruction {
+    is_among(candidate, @survivors) == fits(candidate, @history)
+  }
+
+pub data Observation { before: State, after: Outcome }
+
+pub spec fn fits(candidate: Instruction, history: [Observation]) -> Bool {
+  is_among(candidate, vocabulary.families) and every seen in history {
+    agrees(candidate.execute(seen.before), seen.before, seen.after)
+  }
 }
 
 pub fn Study.new() -> Study {
@@ -21,6 +36,9 @@ pub fn Study.new() -> Study {
 fn count_members(families: [Family]) -> Int { families.sum(family => family.size()) }
 
 pub fn Study.observe(edit self, before: State, after: Outcome) {
+  claim @history == old @history + [Observation { before, after }]
+
+  @history = proof_only(@history + [Observation { before, after }])
   @survivors = @survivors.filter_map(family => family.narrowed(before, after))
   @observation_count += 1
   survivors_left = count_members(@survivors)
@@ -29,9 +47,16 @@ pub fn Study.observe(edit self, before: State, after: Outcome) {
 }
 
 pub fn Study.verdict(self) -> Verdict {
+  // What's published is all that fits and nothing else. So an explained opcode has no rival, and an
+  // unexplained one has no candidate.
+  claim every candidate: Instruction { result.names(candidate) == fits(candidate, @history) }
+
+  // If nothing fits, it says so.
+  claim if result is :ambiguous(survivors) { fits(survivors[0].first_member(), @history) }
+
   match @survivors {
     [] => :unexplained
-    [family] if family.size() == 1 => :explained(family.first_member())
+    [family] if family.is_single() => :explained(family.first_member())
     else => :ambiguous(@survivors)
   }
 }
