@@ -1,7 +1,8 @@
 // A table-driven emulator. All that it knows of a processor is a verdict for each opcode.
 import json { Json }
-import ./instruction { Effect }
+import ./instruction { Effect, Instruction }
 import ./machine { State, memory_size, opcode_count }
+import ./observation { agrees }
 import ./verdict { Survivors, Verdict }
 
 must not panic
@@ -19,6 +20,18 @@ pub fn Table.text(self) -> Text {
 // Returns what the next step does, or none if the table doesn't settle that. An ambiguous opcode
 // can still run, on a state where all of its survivors do the same thing.
 pub inline fn Table.predict(self, state: State) -> Effect? {
+  // It never guesses: whichever survivor is the true one, this is what it does.
+  claim if result is some(effect) {
+    every candidate: Instruction {
+      if @opcodes[state.opcode()].names(candidate) {
+        agrees(candidate.execute(state), state, effect.outcome())
+      }
+    }
+  }
+
+  claim if @opcodes[state.opcode()] is :unexplained { result is none }
+  claim if @opcodes[state.opcode()] is :explained(only) { result == only.execute(state) }
+
   match @opcodes[state.opcode()] {
     :explained(instruction) => instruction.execute(state)
     :ambiguous(survivors) => unanimous_effect(survivors, state)

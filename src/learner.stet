@@ -3,7 +3,7 @@ import random { Rng }
 import ./experiment
 import ./machine { Outcome, State, opcode_count }
 import ./processor { Broken, Processor }
-import ./study { Study }
+import ./study { Observation, Study }
 
 // Each opcode has its own random numbers, so what one does can't change another's experiments.
 pub fn study_all(experiments: Int, seed: Int) -> List<Study> {
@@ -39,6 +39,12 @@ fn study_opcode(opcode: u8, experiments: Int, edit rng: Rng) -> Study {
 // Steps the processor, which has to be in the state `before`. Every step is taken here, so none can
 // go unrecorded.
 pub fn watch_step(edit study: Study, before: State) -> Outcome {
+  claim processor.step.calls.size == 1
+  claim if succeeds {
+    processor.step returned result
+      and study.history == old study.history + [Observation { before, after: result }]
+  }
+
   after = processor.step() catch e {
     fail Broken { reason: "at opcode {before.opcode().hex(2)}, {e.reason}" }
   }

@@ -1,6 +1,7 @@
 import ./family { Family }
 import ./instruction { Form, Instruction }
 import ./machine { Memory, Registers }
+import ./observation { agrees }
 import ./verdict { Verdict }
 import ./vocabulary
 import ./wren { Wren }
@@ -74,4 +75,18 @@ test "the Wren" with Processor = Wren.new() {
     form: Form { behavior: :binary(:compare, :field(2), :second_byte), length: 3 },
     flag_rules: [:zero, :negative, :carry, :overflow],
   })
+}
+
+// This goes by the port's own record, and not the study's.
+test "a description agrees with all that passed through the port" (opcode: u8, seed: u32)
+    with Processor = Wren.new() {
+  var rng = random.new(seed)
+  study = study_opcode(opcode, 40, edit rng)
+  expect Processor.step.calls.size == study.observation_count
+  for i, step in Processor.step.calls {
+    before = Processor.load.calls[i].args.state
+    expect before.opcode() == opcode
+    :stepped(after) = step.result else panic("the Wren always answers")
+    if study.verdict() is :explained(found) { expect agrees(found.execute(before), before, after) }
+  }
 }

@@ -13,6 +13,9 @@ import ./processor { Broken, Processor }
 import ./trial
 import ./wren { Wren }
 
+// The processor is never stepped without the result being recorded.
+claim never uses processor.step except [learner.watch_step]
+
 // Works out what an unknown processor's opcodes do, and writes its manual and its emulator.
 type Action =
   | learn(folder: cli.File, Learn)  // experiment, and write manual.md and table.json in FOLDER

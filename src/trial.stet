@@ -2,12 +2,12 @@
 import random { Rng }
 import ./emulator { Table }
 import ./experiment { Palette }
-import ./instruction { Form }
+import ./instruction { Form, Instruction }
 import ./learner
 import ./machine { Memory, State, opcode_count }
 import ./observation { agrees }
 import ./processor { Processor }
-import ./study { Study }
+import ./study { Study, fits }
 
 const program_size = 1021  // It repeats over all of memory, so a jump always lands in code.
 const steps_per_program = 200
@@ -32,6 +32,12 @@ pub fn try_programs(edit studies: List<Study>, programs: Int, seed: Int) -> Tria
 }
 
 pub fn table_of(studies: [Study]) -> Table {
+  claim every opcode, study in studies {
+    every candidate: Instruction {
+      result.opcodes[opcode].names(candidate) == fits(candidate, study.history)
+    }
+  }
+
   Table { opcodes: studies.map(study => study.verdict()) }
 }
 
