@@ -16,3 +16,19 @@
 4. The learner never looks inside the processor. It loads a state, steps, and reads the result.
 5. The emulator never guesses. It stops where the table doesn't settle what happens next.
 6. The same processor, options and seed give me the same manual.
+
+## Other rules
+- The flag labeled C is the one that additions and rotations take in, and the compound conditions
+  go by the flags' labels. What sets each flag is learned.
+- An instruction that never uses the next one's address, such as a return, is given the shortest
+  length that holds its operands, and its page says so.
+- A write of the value that's already there can't be seen, and counts as no write.
+- Experiments on an opcode stop as soon as it's unexplained.
+- A page shows at most six groups of survivors, and counts the rest. The table has them all.
+- A test program runs for at most 200 steps, and ends early where the emulator would stop.
+- `learn` exits with 0 even if some opcodes are ambiguous or unexplained. If the processor quits,
+  stalls or answers nonsense, nothing is published. Its program is killed when `learn` ends.
+- `learn` replaces table.json and then manual.md. Each is saved whole, but a run that's killed
+  between the two leaves the new table beside the old manual.
+- `run` starts with every register, flag and byte zero, apart from the program and PC. It has halted
+  when a step changes no register or flag and writes nothing, so a jump to itself counts.
