@@ -1,7 +1,6 @@
 // Candidates come in families that share a form. No flag's rule affects another flag or the rest of
 // the state, so a family lists the rules for each flag, and stands for every combination of them.
 // That's how ninety million candidates fit in eighteen thousand records.
-import arrays
 import ./arithmetic { RuleSet, rules_that_set }
 import ./instruction { Form, Instruction }
 import ./machine { Outcome, State }
@@ -11,7 +10,9 @@ pub data Family { form: Form, rule_sets: [RuleSet; 4] }
   where every i in 0..4 { not rule_sets[i].is_empty() }, "each flag needs a rule"
 
 pub fn Family.of(only: Instruction) -> Family {
-  Family { form: only.form, rule_sets: arrays.map(only.flag_rules, rule => RuleSet.of([rule])) }
+  [z, n, c, v] = only.flag_rules
+  rule_sets = [RuleSet.of([z]), RuleSet.of([n]), RuleSet.of([c]), RuleSet.of([v])]
+  Family { form: only.form, rule_sets }
 }
 
 pub fn Family.has(self, instruction: Instruction) -> Bool {
