@@ -84,5 +84,6 @@ through two operations, load and step.
 - That the pages' words and counts, and the saved table, say what the verdicts do.
 - That an ambiguous opcode has at least two different survivors, and can be emulated where they agree.
 - That the experiments get down to one survivor, or to several that behave alike.
-- The arithmetic, and that the emulator runs whole programs correctly. It's compared with the Wren
-  and the Heron, which share none of its decoding or arithmetic.
+- What each candidate predicts, which the proofs take as given, and that the emulator runs whole
+  programs correctly. It's compared with the Wren and the Heron, which share none of its decoding or
+  arithmetic.

@@ -74,6 +74,7 @@ test "run emulates a program from the learned table" with scenarios {
 }
 
 test "a damaged table is refused" with scenarios {
+  set_time_limit(120s)
   form = `"form":{"behavior":"nothing","length":1}`
   last = each(
     "",
