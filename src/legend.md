@@ -14,10 +14,13 @@ and addresses at 16.
 | `[zp n+X]` | The same, but the address wraps within the zero page, 0000 to 00ff |
 | `here`, `next` | This instruction's address, and the one just past it. PC goes to `next` unless the page says otherwise. |
 
-Operands are read, and their addresses worked out, before anything changes. A flag that's described
-by a test, such as "result is zero", is set if that's true and cleared if it isn't. A subtraction's
-carry is its borrow, and a shift's or a rotation's is the bit that left the end. The half carry is
-the one between bits 3 and 4. A left shift overflows if bit 7 changes.
+An operation's steps happen in order, and an `if` covers the rest of its line. The instruction's own
+bytes are read before anything changes. Both sides of `↔` are found before either changes.
+
+The result is the byte that the operation works out. A flag that's described by a test, such as
+"result is zero", is set if that's true and cleared if it isn't. A subtraction's carry is its
+borrow, and a shift's or a rotation's is the bit that left the end. The half carry is the one
+between bits 3 and 4. A left shift overflows if bit 7 changes.
 
 Each page ends with the observations that ruled candidates out. If several groups of candidates
 survive, or a flag has several rules, every combination shown fits what was seen.

@@ -1,5 +1,11 @@
+import random { Rng }
+import ./arithmetic { Binary, Unary }
+import ./experiment
+import ./instruction { Behavior, Instruction, Pair }
 import ./learner
+import ./machine { State }
 import ./processor { Processor }
+import ./reader
 import ./wren { Wren }
 
 with Processor = Wren.new()
@@ -61,4 +67,92 @@ test "the evidence shows what changed" {
   after = machine.Outcome { registers, writes: [machine.Write { address: 9, value: 0xab }] }
   expect evidence([Clue { before, after, survivors_left: 1234 }]).lines()[2]
     == "| `30 01 30` | `A=00 B=00 X=00 Y=00 SP=0000 PC=0000 flags=----` | `X=07 SP=0009 PC=0001 flags=-N-- [0009]=ab` | 1,234 |"
+}
+
+// Follows the words for a family in each state, and expects just what its members predict. So it
+// checks the wording and the emulator against each other, and a slip in either one shows.
+fn expect_words_to_match(family: Family, states: [State]) {
+  [words] = reader.descriptions(description(family)) else panic("it has one heading")
+  rules = family.rule_sets.map(set => set.rules())
+  expect words.bytes.size == family.form.length
+  expect words.flag_effects.map(choices => choices.size) == rules.map(choices => choices.size)
+  for state in states {
+    for n, said in words.follow(state) {
+      var member = Instruction { form: family.form }
+      for i, choices in rules { member.flag_rules[i] = choices[min(n, choices.size - 1)] }
+      if not reader.is_same_outcome(state, said, member.execute(state).outcome()) {
+        panic("the emulator doesn't do `{words.operation}` {words.flag_effects} at {state}")
+      }
+    }
+  }
+}
+
+// There's one for each setting of the flags, so that every condition is seen in full.
+fn sixteen_states(edit rng: Rng) -> List<State> {
+  List.filled_by(16, n => {
+    var state = experiment.draw_state(u8.wrap(rng.next()), edit rng)
+    for i in 0..4 { state.registers.flags[i] = ((n >> i) & 1) == 1 }
+    state
+  })
+}
+
+test "every form in the vocabulary does what its words say" {
+  set_time_limit(120s)
+  part = each(0..4)
+  var rng = random.new(part)
+  for i in part..vocabulary.families.size by 4 {
+    family = vocabulary.families[i]
+    var member = Instruction { form: family.form }
+    for flag, set in family.rule_sets {
+      member.flag_rules[flag] = set.rules()[rng.below(set.size())]
+    }
+
+    expect_words_to_match(Family.of(member), sixteen_states(edit rng))
+  }
+}
+
+// The vocabulary's first family for a behavior offers every rule for at least one flag.
+fn family_for(behavior: Behavior) -> Family {
+  vocabulary.families.first_where(family => family.form.behavior == behavior)
+    else panic("it's in the vocabulary")
+}
+
+// Every value of A, which the stack holds too, with each of these in B and the flags both ways.
+fn every_a(values_of_b: [u8]) -> List<State> {
+  values_of_b.flat_map(b => List.filled_by(512, n => State {
+    registers: machine.Registers { general: [u8.wrap(n), b, 0, 0], flags: [n >= 256; 4] },
+    memory: machine.Memory { pattern: [u8.wrap(n)] },
+  }))
+}
+
+test "every flag rule of an operation on one byte does what its words say, for every value" {
+  others: List<Behavior> = [:pop(:b, :full), :pop(:b, :empty), :count_down(:a, :relative_to_next)]
+  behavior = each(Unary.all.map(operation => Behavior.unary(operation, :register(:a))) + others)
+  expect_words_to_match(family_for(behavior), every_a([0x5a]))
+}
+
+test "every flag rule of an operation on two bytes does what its words say" {
+  behavior = Behavior.binary(each(Binary.all), :register(:a), :place(:register(:b)))
+  expect_words_to_match(family_for(behavior), every_a([0, 1, 0x0f, 0x10, 0x5a, 0x7f, 0x80, 0xff]))
+}
+
+test "a jump's words allow for what the instruction itself changes" {
+  // The counter is half of the target, and the pushes land on the operand and on what it points at.
+  behavior = each(
+    Behavior.count_down(:x, :pair(Pair { high: :x, low: :y })),
+    :count_down(:y, :pair(Pair { high: :x, low: :y })),
+    :call(:always, :absolute(:low_first), :full, :low_first),
+    :call(:always, :indirect(:low_first), :empty, :high_first),
+  )
+
+  states = List.filled_by(8, sp => State {
+    registers: machine.Registers { general: [1, 2, 3, 4], sp: u16(sp) },
+    memory: machine.Memory { pattern: [0x42, 4, 0, 0x11, 0x22, 0x33] },
+  })
+
+  expect_words_to_match(family_for(behavior), states)
+}
+
+test "the legend gives the conventions that the reader goes by" {
+  for convention in reader.conventions { expect legend.replace("\n", " ").contains(convention) }
 }

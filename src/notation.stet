@@ -1,4 +1,4 @@
-// Puts an instruction into words. The legend in pages.stet explains this notation to the reader.
+// Puts an instruction into words. legend.md explains this notation to the reader.
 import ./arithmetic { Binary, FlagRule, RuleSet, Unary }
 import ./family { Family }
 import ./instruction {
@@ -52,8 +52,11 @@ pub fn meaning(behavior: Behavior) -> Text {
     :pop(register, stack) => popping(stack, register.label)
     :load_sp(_) => "SP ← nn"
     :jump(condition, target) => provided(condition, jumping(target))
-    :count_down(counter, target) =>
-      "{counter.label} ← {counter.label} - 1; if {counter.label} ≠ 0: {jumping(target)}"
+    :count_down(counter, target) => {
+      counts_target = target is :pair(pair) and (counter == pair.high or counter == pair.low)
+      when = if counts_target { " as it was" } else { "" }
+      "{counter.label} ← {counter.label} - 1; if {counter.label} ≠ 0: {jumping(target)}{when}"
+    }
     :call(condition, target, stack, order) => {
       (first, second) = halves(order)
       provided(
