@@ -43,3 +43,86 @@ test "an instruction that changes flags isn't called NOP" {
   expect name(Family.of(Instruction { form, flag_rules: [:set, :unchanged, :toggled, :unchanged] }))
     == "FLAGS Z, C"
 }
+
+// What a programmer expects of a mnemonic, where $1 and $2 are its operands and * is any text.
+table usual_meaning(mnemonic: Str) -> Str {
+  "NOP"  => "PC ← next"
+  "HALT" => "PC stays where it is"
+  "MOV"  => "$1 ← $2"
+  "XCHG" => "$1 ↔ $2"
+  "ADD"  => "$1 ← $1 + $2"
+  "ADC"  => "$1 ← $1 + $2 + C"
+  "SUB"  => "$1 ← $1 - $2"
+  "SBB"  => "$1 ← $1 - $2 - C"
+  "SBC"  => "$1 ← $1 - $2 - (1 - C)"
+  "AND"  => "$1 ← $1 and $2"
+  "OR"   => "$1 ← $1 or $2"
+  "XOR"  => "$1 ← $1 xor $2"
+  "CMP"  => "$1 - $2, for the flags alone"
+  "BIT"  => "$1 and $2, for the flags alone"
+  "TST"  => "$1, for the flags alone"
+  "CLR"  => "$1 ← 0"
+  "INC"  => "$1 ← $1 + 1"
+  "DEC"  => "$1 ← $1 - 1"
+  "NOT"  => "$1 ← not $1"
+  "NEG"  => "$1 ← 0 - $1"
+  "SHL"  => "$1 ← $1 shifted left, with 0 into bit 0"
+  "SHR"  => "$1 ← $1 shifted right, with 0 into bit 7"
+  "SAR"  => "$1 ← $1 shifted right, keeping bit 7"
+  "ROL"  => "$1 ← $1 rotated left"
+  "ROR"  => "$1 ← $1 rotated right"
+  "RCL"  => "$1 ← $1 shifted left, with C into bit 0"
+  "RCR"  => "$1 ← $1 shifted right, with C into bit 7"
+  "SWAP" => "$1 ← $1 with its nibbles swapped"
+  "PUSH" => "*[SP] ← $1*"
+  "POP"  => "*$1 ← [SP]*"
+  "JMP"  => "PC ← $1*"
+  "DJNZ" => "$1 ← $1 - 1; if $1 ≠ 0: PC ← $2*"
+  "CALL" => "*byte of next*; PC ← $1*"
+  "RET"  => "*byte of PC ← [SP]*"
+  else   => "an unknown mnemonic"
+}
+
+table usual_condition(suffix: Str) -> Str {
+  "Z"  => "Z = 1"
+  "NZ" => "Z = 0"
+  "N"  => "N = 1"
+  "NN" => "N = 0"
+  "C"  => "C = 1"
+  "NC" => "C = 0"
+  "V"  => "V = 1"
+  "NV" => "V = 0"
+  "LT" => "N ≠ V"
+  "GE" => "N = V"
+  "GT" => "Z = 0 and N = V"
+  "LE" => "Z = 1 or N ≠ V"
+  "HI" => "C = 0 and Z = 0"
+  "LS" => "C = 1 or Z = 1"
+  else => "an unknown condition"
+}
+
+fn matches(text: Str, pattern: Str) -> Bool {
+  (start, some(more)) = pattern.cut('*') else return text == pattern
+  rest = text.strip_prefix(start) else return false
+  (middle, later) = more.cut('*')
+  if later is none { return rest.ends_with(middle) }
+  rest.cut_text(middle).1 is some(end) and matches(end, more[middle.size..])
+}
+
+test "every form's name means what its operation says" {
+  for family in vocabulary.families {
+    heading = syntax(family.form.behavior)
+    (word, operands) = heading.cut(' ')
+    (mnemonic, suffix) = word.cut('.')
+    (first, second) = (operands else "").cut_text(", ")
+    usual = usual_meaning(mnemonic)
+      .replace("$1", first)
+      .replace("$2", second else "")
+      .replace("PC ← [nn]", "PC ← the word that was at nn")
+
+    operation = meaning(family.form.behavior)
+    expect operation.starts_with("if ") == (suffix is not none)
+    guard: Text = if suffix is some(letters) { "if {usual_condition(letters)}: " } else { "" }
+    expect matches(operation, guard + usual)
+  }
+}
