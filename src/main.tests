@@ -1,5 +1,8 @@
 // These tests run the real main on a simulated machine.
+import system { FakeDisk }
 import server/scenarios { CommandResult, read_file, run_command, write_file }
+import ./audit
+import ./bench { Bench, Fault }
 import ./emulator { Table }
 
 fn with_tool(scene: fn()) {
@@ -90,4 +93,51 @@ test "a damaged table is refused" with scenarios {
     expect result.exit_code == 2
       and result.stderr.starts_with("missing-manual: the table isn't valid: ")
   })
+}
+
+// Learns the Wren on a bench, and holds both files against the bench's record. Returns the manual.
+fn audited_manual(fault: Fault, options: Learn) -> Text {
+  var bench = Bench { fault }
+  io.make_folders("out")
+  with Processor = Wren.new() {
+    with Processor = edit bench { study_and_publish("out", options) }
+  }
+
+  text = io.read_text("out/manual.md")
+  audit.expect_all_true(text, json.decode_strict<Table>(io.read("out/table.json")), bench.sessions)
+  text
+}
+
+test "all that's published is true of what the processor did"
+    with Fs, Disk, FileInfo, FileControl = FakeDisk.new() {
+  set_time_limit(120s)
+
+  // The fewer the experiments, the more is ambiguous, or is left for the programs to refute.
+  text =
+    audited_manual(:sound, Learn { processor: none, experiments: each(3, 8, 100), programs: 40 })
+  expect text.contains("- The emulator matched the original on ")
+}
+
+test "a description that a program refutes is in neither file"
+    with Fs, Disk, FileInfo, FileControl = FakeDisk.new() {
+  text = audited_manual(:warm_nop, Learn { processor: none, experiments: 100, programs: 40 })
+  expect text.contains("- Withdrawn after failing in a program: 1 (00)\n")
+  expect text.contains("- The emulator matched the original on 40 fresh programs: ")
+  expect json.decode<Table>(io.read("out/table.json")).opcodes[0] == :unexplained
+}
+
+test "a processor that quits, however late, leaves the old files as they were"
+    with Fs, Disk, FileInfo, FileControl = FakeDisk.new() {
+  options = Learn { processor: none, experiments: 20, programs: 5 }
+  var sound = Bench { fault: :sound }
+  io.make_folders("out")
+  with Processor = Wren.new() {
+    with Processor = edit sound { study_and_publish("out", options) }
+    for name in ["table.json", "manual.md"] { io.save("out/{name}", "old") }
+    with Processor = Bench { fault: :quits_after(each(0, 1000, sound.steps - 1)) } {
+      expect study_and_publish("out", options) fails Broken { .. }
+    }
+  }
+
+  expect io.read_text("out/table.json") == "old" and io.read_text("out/manual.md") == "old"
 }

@@ -1,4 +1,4 @@
-import ./machine { Outcome }
+import ./bench { Bench }
 import ./wren { Wren }
 
 test "the emulator matches the Wren on every opcode that it can run" with Processor = Wren.new() {
@@ -10,30 +10,8 @@ test "the emulator matches the Wren on every opcode that it can run" with Proces
   expect studies.sum(study => study.observation_count) == before + trial.steps
 }
 
-// A Wren with a fault that no single step can show: once it's running, NOP also clears A.
-type WarmFault { steps: Int = 0, state: State? = none }
-
-WarmFault is Processor {
-  fn load(edit self, state: State) {
-    Processor.load(state)
-    self = WarmFault { state }
-  }
-
-  fn step(edit self) -> Processor.step {
-    :stepped(outcome) = Processor.step() else panic("the Wren always answers")
-    edit state = @state else panic("a state was loaded")
-    var after: Outcome = outcome
-    if @steps > 0 and state.opcode() == 0x00 { after.registers.set(:a, 0) }
-    state.registers = after.registers
-    for write in after.writes { state.memory.write(write.address, write.value) }
-    Processor.load(state)
-    @steps += 1
-    :stepped(after)
-  }
-}
-
 test "a description that fails in a program is withdrawn" with Processor = Wren.new() {
-  with Processor = WarmFault {} {
+  with Processor = Bench { fault: :warm_nop } {
     var studies = learner.study_all(200, 1)
     expect studies[0].verdict() is :explained(_)
     trial = try_programs(edit studies, 100, 1)
