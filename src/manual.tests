@@ -69,6 +69,18 @@ test "the evidence shows what changed" {
     == "| `30 01 30` | `A=00 B=00 X=00 Y=00 SP=0000 PC=0000 flags=----` | `X=07 SP=0009 PC=0001 flags=-N-- [0009]=ab` | 1,234 |"
 }
 
+// An attached processor may report any store that it makes, as the Heron does.
+test "the evidence doesn't call a write a change unless it was one" {
+  before = State { registers: machine.Registers {}, memory: machine.Memory { pattern: [7] } }
+  writes = [(5, 7), (6, 1), (6, 7), (9, 1), (9, 2)].map(((address, value)) => machine.Write {
+    address: u16(address),
+    value: u8(value),
+  })
+
+  after = machine.Outcome { registers: before.registers, writes }
+  expect changes(Clue { before, after, survivors_left: 1 }) == "`[0009]=02`"
+}
+
 // Follows the words for a family in each state, and expects just what its members predict. So it
 // checks the wording and the emulator against each other, and a slip in either one shows.
 fn expect_words_to_match(family: Family, states: [State]) {
