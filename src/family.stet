@@ -10,6 +10,8 @@ pub data Family { form: Form, rule_sets: [RuleSet; 4] }
   where every i in 0..4 { not rule_sets[i].is_empty() }, "each flag needs a rule"
 
 pub fn Family.of(only: Instruction) -> Family {
+  claim every member: Instruction { result.has(member) == (member == only) }
+
   [z, n, c, v] = only.flag_rules
   rule_sets = [RuleSet.of([z]), RuleSet.of([n]), RuleSet.of([c]), RuleSet.of([v])]
   Family { form: only.form, rule_sets }
@@ -28,12 +30,24 @@ pub spec fn is_among(instruction: Instruction, families: [Family]) -> Bool {
   any family in families { family.has(instruction) }
 }
 
-pub fn Family.is_single(self) -> Bool {
-  claim if result {
-    every member: Instruction { @has(member) == (member == @first_member()) }
+// Returns a member other than this one, or none if it's the only member.
+pub fn Family.rival_of(self, instruction: Instruction) -> Instruction? {
+  claim if result is some(rival) { @has(rival) and rival != instruction }
+  claim if result is none {
+    every member: Instruction { @has(member) == (member == instruction) }
   }
 
-  @rule_sets.all(rule_set => rule_set.bits.is_power_of_two())
+  var rival = @first_member()
+  if rival != instruction { return rival }
+  for i in 0..4 {
+    others = @rule_sets[i].without(rival.flag_rules[i])
+    if not others.is_empty() {
+      rival.flag_rules[i] = others.first()
+      return rival
+    }
+  }
+
+  none
 }
 
 pub fn Family.size(self) -> Int {

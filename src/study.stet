@@ -21,6 +21,10 @@ pub type Study {
     is_among(candidate, @survivors) == fits(candidate, @history)
   }
 
+  // The numbers on a page are those of the observations and of the survivors.
+  claim @observation_count == @history.size
+  claim @survivor_count == count_members(@survivors)
+
 pub data Observation { before: State, after: Outcome }
 
 pub spec fn fits(candidate: Instruction, history: [Observation]) -> Bool {
@@ -51,12 +55,17 @@ pub fn Study.verdict(self) -> Verdict {
   // unexplained one has no candidate.
   claim every candidate: Instruction { result.names(candidate) == fits(candidate, @history) }
 
-  // If nothing fits, it says so.
-  claim if result is :ambiguous(survivors) { fits(survivors[0].first_member(), @history) }
-
-  match @survivors {
-    [] => :unexplained
-    [family] if family.is_single() => :explained(family.first_member())
-    else => :ambiguous(@survivors)
+  // It's ambiguous only if two different candidates fit.
+  claim if result is :ambiguous(survivors) {
+    fits(survivors[0].first_member(), @history) and any rival: Instruction {
+      rival != survivors[0].first_member() and fits(rival, @history)
+    }
   }
+
+  first = (@survivors.first() else return :unexplained).first_member()
+  for family in @survivors {
+    if family.rival_of(first) is not none { return :ambiguous(@survivors) }
+  }
+
+  :explained(first)
 }
