@@ -1,5 +1,6 @@
 // A table-driven emulator. All that it knows of a processor is a verdict for each opcode.
 import json { Json }
+import ./family { is_among }
 import ./instruction { Effect, Instruction }
 import ./machine { State, memory_size, opcode_count }
 import ./observation { agrees }
@@ -29,6 +30,18 @@ pub inline fn Table.predict(self, state: State) -> Effect? {
     }
   }
 
+  // It declines an ambiguous opcode only where two survivors really differ.
+  claim if result is none and @opcodes[state.opcode()] is :ambiguous(survivors) {
+    any rival: Instruction {
+      is_among(rival, survivors)
+        and not agrees(
+          rival.execute(state),
+          state,
+          survivors[0].first_member().execute(state).outcome(),
+        )
+    }
+  }
+
   claim if @opcodes[state.opcode()] is :unexplained { result is none }
   claim if @opcodes[state.opcode()] is :explained(only) { result == only.execute(state) }
 
@@ -48,6 +61,11 @@ fn unanimous_effect(survivors: Survivors, state: State) -> Effect? {
 // Returns false if the step changed no register and wrote nothing. Every later step would be the
 // same, so the processor has halted.
 pub inline fn apply(effect: Effect, edit state: State) -> Bool {
+  claim state.registers == effect.registers
+  claim every address: u16 {
+    state.memory.read(address) == effect.byte_at(address, (old state).memory)
+  }
+
   has_changed = effect.registers != state.registers or effect.first_write is not none
   state.registers = effect.registers
   if effect.first_write is some(write) { state.memory.write(write.address, write.value) }
@@ -59,6 +77,13 @@ pub type Stop = halted | out_of_steps | unexplained | ambiguous
 pub data Run { steps: Int, stop: Stop }
 
 pub fn Table.run(self, edit state: State, max_steps: Int) -> Run {
+  // Each step is the one that the table settles, and it stops at the first that isn't settled.
+  claim before apply(effect, current) { @predict(current) == effect }
+  claim if result.stop is :unexplained { @opcodes[state.opcode()] is :unexplained }
+  claim if result.stop is :ambiguous {
+    @opcodes[state.opcode()] is :ambiguous(_) and @predict(state) is none
+  }
+
   for steps in 0..max_steps {
     effect = @predict(state) else return Run {
       steps,

@@ -1,7 +1,7 @@
 // Candidates come in families that share a form. No flag's rule affects another flag or the rest of
 // the state, so a family lists the rules for each flag, and stands for every combination of them.
 // That's how ninety million candidates fit in eighteen thousand records.
-import ./arithmetic { RuleSet, rules_that_set }
+import ./arithmetic { FlagRule, RuleSet, rules_that_set }
 import ./instruction { Form, Instruction }
 import ./machine { Outcome, State }
 import ./observation { agrees, agrees_but_for_flags }
@@ -87,5 +87,44 @@ pub fn Family.first_member(self) -> Instruction {
 
 // Returns true if every member agrees with an observation.
 pub fn Family.all_agree(self, before: State, after: Outcome) -> Bool {
-  @narrowed(before, after) == self
+  claim result == every member: Instruction {
+    if @has(member) { agrees(member.execute(before), before, after) }
+  }
+
+  narrowed = @narrowed(before, after)
+
+  // If the family shrank, this is a member that disagreed.
+  spec dropped = @member_outside(narrowed else self)
+  prove if narrowed is some(kept) {
+    kept.form == @form and every i in 0..4 { (kept.rule_sets[i].bits & ~@rule_sets[i].bits) == 0 }
+  }
+
+  prove narrowed == self or not (narrowed is some(kept) and kept.has(dropped))
+  prove narrowed == self or (@has(dropped) and not agrees(dropped.execute(before), before, after))
+  narrowed == self
+}
+
+// For each flag, it has a rule that the other family lacks, if there is one.
+spec fn Family.member_outside(self, other: Family) -> Instruction {
+  claim @has(result)
+  claim if other.has(result) {
+    every i in 0..4 { (@rule_sets[i].bits & ~other.rule_sets[i].bits) == 0 }
+  }
+
+  flag_rules = [
+    rule_outside(@rule_sets[0], other.rule_sets[0]),
+    rule_outside(@rule_sets[1], other.rule_sets[1]),
+    rule_outside(@rule_sets[2], other.rule_sets[2]),
+    rule_outside(@rule_sets[3], other.rule_sets[3]),
+  ]
+  Instruction { form: @form, flag_rules }
+}
+
+spec fn rule_outside(rules: RuleSet, others: RuleSet) -> FlagRule {
+  claim rules.is_empty() or rules.has(result)
+  claim (rules.bits & ~others.bits) == 0 or not others.has(result)
+
+  outside = rules.bits & ~others.bits
+  position = (if outside != 0 { outside } else { rules.bits }).trailing_zeros()
+  FlagRule.all.get(position) else :unchanged
 }

@@ -51,6 +51,10 @@ pub fn Memory.read(self, address: u16) -> u8 {
 
 // Changes one address. The first write spells the pattern out in full.
 pub fn Memory.write(edit self, address: u16, value: u8) {
+  claim every other: u16 {
+    @read(other) == if other == address { value } else { (old self).read(other) }
+  }
+
   if @pattern.size < memory_size { @pattern = repeated(@pattern) }
   @pattern[address] = value
 }
@@ -62,9 +66,16 @@ pub fn Memory.plant(edit self, address: u16, value: u8) {
 
 // Each copy doubles the part that's filled.
 fn repeated(pattern: Pattern) -> Pattern {
+  claim result.size == memory_size
+  claim every at in 0..memory_size { result[at] == pattern[at % pattern.size] }
+
   var bytes = List.filled(memory_size, u8(0)), filled = pattern.size
   bytes[..filled].copy_from(pattern)
   while filled < memory_size {
+    invariant bytes.size == memory_size and pattern.size <= filled <= memory_size
+    invariant filled == memory_size or filled % pattern.size == 0
+    invariant every at in 0..filled { bytes[at] == pattern[at % pattern.size] }
+
     count = min(filled, memory_size - filled)
     bytes.copy_items(0, filled, count)
     filled += count
@@ -100,6 +111,13 @@ pub fn Outcome.byte_at(self, address: u16, memory: Memory) -> u8 {
   }
 
   memory.read(address)
+}
+
+// Whether `next` is the state that this outcome leaves, after a step from `before`.
+pub spec fn Outcome.leads_to(self, before: State, next: State) -> Bool {
+  next.registers == @registers and every address: u16 {
+    next.memory.read(address) == @byte_at(address, before.memory)
+  }
 }
 
 pub fn word(high: u8, low: u8) -> u16 { (u16(high) << 8) | u16(low) }
