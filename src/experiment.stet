@@ -44,6 +44,8 @@ pub fn Palette.registers(self, edit rng: Rng) -> Registers {
 
 // Returns a fresh state that is about to execute the opcode.
 pub fn draw_state(opcode: u8, edit rng: Rng) -> State {
+  claim result.opcode() == opcode
+
   palette = Palette.draw(edit rng)
   registers = palette.registers(edit rng)
   var memory = Memory { pattern: List.filled_by(pattern_size, _ => palette.byte(edit rng)) }
@@ -58,6 +60,8 @@ const panel_size = 16
 // Returns a state on which the survivors disagree, so that whatever the processor does rules some
 // out. Returns none if the search finds no such state. It costs no steps of the processor.
 pub fn separating_state(survivors: [Family], opcode: u8, edit rng: Rng) -> State? {
+  claim if result is some(state) { state.opcode() == opcode }
+
   if survivors.is_empty() { return none }
   panel = List.filled_by(panel_size, _ => draw_member(survivors, edit rng))
   var shortlist = List<State>()

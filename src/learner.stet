@@ -5,10 +5,37 @@ import ./machine { Outcome, State, opcode_count }
 import ./processor { Broken, Processor }
 import ./study { Observation, Study }
 
+// Every step that has been taken is in the study of the opcode that it executed.
+pub spec fn has_every_step(studies: [Study]) -> Bool {
+  studies.size == opcode_count and every watch_step(_, before) returned after {
+    studies[before.opcode()].history.has(Observation { before, after })
+  }
+}
+
+// The observation is of a step that has been taken, and that executed this opcode.
+pub spec fn was_seen(seen: Observation, opcode: Int) -> Bool {
+  seen.before.opcode() == opcode
+    and any watch_step(_, before) returned after { seen == Observation { before, after } }
+}
+
+pub spec fn has_only_steps(studies: [Study]) -> Bool {
+  every opcode, study in studies {
+    every seen in study.history { was_seen(seen, opcode) }
+  }
+}
+
 // Each opcode has its own random numbers, so what one does can't change another's experiments.
 pub fn study_all(experiments: Int, seed: Int) -> List<Study> {
+  claim if succeeds { has_every_step(result) and has_only_steps(result) }
+
   var studies = List<Study>()
   for opcode in 0..opcode_count {
+    invariant studies.size == opcode and has_only_steps(studies)
+    invariant every watch_step(_, before) returned after {
+      before.opcode() < opcode
+        and studies[before.opcode()].history.has(Observation { before, after })
+    }
+
     var rng = random.stream(seed, opcode)
     studies.push(study_opcode(u8(opcode), experiments, edit rng))
   }
@@ -19,8 +46,31 @@ pub fn study_all(experiments: Int, seed: Int) -> List<Study> {
 // Experiments go first to separating the survivors. The rest try to refute what's left, since the
 // last survivor is only right if the opcode is in the vocabulary at all.
 fn study_opcode(opcode: u8, experiments: Int, edit rng: Rng) -> Study {
+  // Each step starts from a state that was loaded for it.
+  claim before watch_step(_, before) {
+    Processor.load.calls.size == watch_step.calls.size + 1
+      and last Processor.load(loaded) returned _
+      and loaded == before
+  }
+
+  claim if succeeds {
+    every watch_step(_, before) returned after {
+      before.opcode() == opcode and result.history.has(Observation { before, after })
+    }
+  }
+
+  claim if succeeds {
+    every seen in result.history { was_seen(seen, opcode) }
+  }
+
   var study = Study.new(), inseparable_count = 1
   for _ in 0..experiments {
+    invariant Processor.load.calls.size == watch_step.calls.size
+    invariant every seen in study.history { was_seen(seen, opcode) }
+    invariant every watch_step(_, before) returned after {
+      before.opcode() == opcode and study.history.has(Observation { before, after })
+    }
+
     if study.survivor_count == 0 { break }
     var chosen: State? = none
     if study.survivor_count > 1 and study.survivor_count != inseparable_count {

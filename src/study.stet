@@ -34,6 +34,8 @@ pub spec fn fits(candidate: Instruction, history: [Observation]) -> Bool {
 }
 
 pub fn Study.new() -> Study {
+  claim result.history.is_empty()
+
   Study { survivors: copy vocabulary.families, survivor_count: count_members(vocabulary.families) }
 }
 
