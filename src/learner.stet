@@ -24,6 +24,16 @@ pub spec fn has_only_steps(studies: [Study]) -> Bool {
   }
 }
 
+// The studies have gained just the steps that have been taken, and have lost nothing.
+pub spec fn has_gained_steps(earlier: [Study], studies: [Study]) -> Bool {
+  earlier.size == opcode_count and has_every_step(studies) and every opcode, study in studies {
+    (every seen in earlier[opcode].history { study.history.has(seen) })
+      and every seen in study.history {
+        earlier[opcode].history.has(seen) or was_seen(seen, opcode)
+      }
+  }
+}
+
 // Each opcode has its own random numbers, so what one does can't change another's experiments.
 pub fn study_all(experiments: Int, seed: Int) -> List<Study> {
   claim if succeeds { has_every_step(result) and has_only_steps(result) }

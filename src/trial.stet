@@ -3,7 +3,7 @@ import random { Rng }
 import ./emulator { Table }
 import ./experiment { Palette }
 import ./instruction { Form, Instruction }
-import ./learner
+import ./learner { has_gained_steps }
 import ./machine { Memory, State, opcode_count }
 import ./observation { agrees }
 import ./processor { Processor }
@@ -23,8 +23,13 @@ pub data Trial {
 // A program's steps are observations too. So a mismatch withdraws that opcode's description, and
 // the table that's left is tried on new programs. Each round but the last withdraws at least one.
 pub fn try_programs(edit studies: List<Study>, programs: Int, seed: Int) -> Trial {
+  proved require studies.size == opcode_count
+  claim if succeeds { has_gained_steps(old studies, studies) }
+
   var rng = random.stream(seed, opcode_count), refuted = List<u8>()
   loop {
+    invariant has_gained_steps(old studies, studies)
+
     trial = try_round(edit studies, programs, edit rng)
     if trial.refuted.is_empty() { return Trial { ..trial, refuted: refuted.sorted() } }
     refuted.extend(trial.refuted)
@@ -42,10 +47,15 @@ pub fn table_of(studies: [Study]) -> Table {
 }
 
 fn try_round(edit studies: List<Study>, programs: Int, edit rng: Rng) -> Trial {
+  proved require studies.size == opcode_count
+  claim if succeeds { has_gained_steps(old studies, studies) }
+
   var table = table_of(studies), trial = Trial {}
   usable = usable_opcodes(table)
   if usable.is_empty() { return trial }
   for index in 0..programs {
+    invariant has_gained_steps(old studies, studies)
+
     start = draw_program(usable[index % usable.size], usable, edit rng)
     if table.predict(start) is none { continue }
     trial.programs += 1
@@ -66,9 +76,29 @@ fn run_side_by_side(
   edit studies: List<Study>,
   edit trial: Trial,
 ) -> u8? {
+  proved require studies.size == opcode_count
+  claim if succeeds { has_gained_steps(old studies, studies) }
+
+  // Each step is recorded with the state that was loaded, or else that the last answer led to.
+  claim before learner.watch_step(_, current) {
+    Processor.load.calls.size == 1
+      and if learner.watch_step called {
+        last learner.watch_step(_, previous) returned after and after.leads_to(previous, current)
+      } else {
+        last Processor.load(loaded) returned _ and loaded == current
+      }
+  }
+
   var state = start
   Processor.load(state)
   for _ in 0..steps_per_program {
+    invariant has_gained_steps(old studies, studies)
+    invariant if learner.watch_step called {
+      last learner.watch_step(_, previous) returned after and after.leads_to(previous, state)
+    } else {
+      last Processor.load(loaded) returned _ and loaded == state
+    }
+
     opcode = state.opcode()
     effect = table.predict(state) else break
     after = learner.watch_step(edit studies[opcode], state)
