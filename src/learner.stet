@@ -1,15 +1,22 @@
 // Runs experiments on the processor, one opcode at a time.
 import random { Rng }
 import ./experiment
+import ./family { is_among }
+import ./instruction { Instruction }
 import ./machine { Outcome, State, opcode_count }
+import ./observation { agrees }
 import ./processor { Broken, Processor }
 import ./study { Observation, Study }
+import ./vocabulary
 
-// Every step that has been taken is in the study of the opcode that it executed.
+// Every step that has been taken got an answer, which is in the study of the opcode that it
+// executed.
 pub spec fn has_every_step(studies: [Study]) -> Bool {
-  studies.size == opcode_count and every watch_step(_, before) returned after {
-    studies[before.opcode()].history.has(Observation { before, after })
-  }
+  studies.size == opcode_count
+    and watch_step never failed
+    and every watch_step(_, before) returned after {
+      studies[before.opcode()].history.has(Observation { before, after })
+    }
 }
 
 // The observation is of a step that has been taken, and that executed this opcode.
@@ -34,13 +41,20 @@ pub spec fn has_gained_steps(earlier: [Study], studies: [Study]) -> Bool {
   }
 }
 
+// Whether a candidate agrees with every step that has been taken of an opcode.
+pub spec fn fits_every_step(candidate: Instruction, opcode: Int) -> Bool {
+  is_among(candidate, vocabulary.families) and every watch_step(_, before) returned after {
+    if before.opcode() == opcode { agrees(candidate.execute(before), before, after) }
+  }
+}
+
 // Each opcode has its own random numbers, so what one does can't change another's experiments.
 pub fn study_all(experiments: Int, seed: Int) -> List<Study> {
   claim if succeeds { has_every_step(result) and has_only_steps(result) }
 
   var studies = List<Study>()
   for opcode in 0..opcode_count {
-    invariant studies.size == opcode and has_only_steps(studies)
+    invariant studies.size == opcode and watch_step never failed and has_only_steps(studies)
     invariant every watch_step(_, before) returned after {
       before.opcode() < opcode
         and studies[before.opcode()].history.has(Observation { before, after })
@@ -64,7 +78,7 @@ fn study_opcode(opcode: u8, experiments: Int, edit rng: Rng) -> Study {
   }
 
   claim if succeeds {
-    every watch_step(_, before) returned after {
+    watch_step never failed and every watch_step(_, before) returned after {
       before.opcode() == opcode and result.history.has(Observation { before, after })
     }
   }
@@ -75,7 +89,7 @@ fn study_opcode(opcode: u8, experiments: Int, edit rng: Rng) -> Study {
 
   var study = Study.new(), inseparable_count = 1
   for _ in 0..experiments {
-    invariant Processor.load.calls.size == watch_step.calls.size
+    invariant Processor.load.calls.size == watch_step.calls.size and watch_step never failed
     invariant every seen in study.history { was_seen(seen, opcode) }
     invariant every watch_step(_, before) returned after {
       before.opcode() == opcode and study.history.has(Observation { before, after })

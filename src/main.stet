@@ -6,6 +6,7 @@ import json
 import system
 import ./attached { Attached }
 import ./emulator { Table }
+import ./instruction { Instruction }
 import ./learner
 import ./machine { State, memory_size }
 import ./manual
@@ -15,6 +16,41 @@ import ./wren { Wren }
 
 // The processor is never stepped without the result being recorded.
 claim never uses processor.step except [learner.watch_step]
+claim never uses learner.watch_step except [learner.study_opcode, trial.run_side_by_side]
+
+// The table offers just the candidates that agree with all that the processor was seen to do.
+claim before Table.text(table) {
+  every opcode, verdict in table.opcodes {
+    every candidate: Instruction {
+      verdict.names(candidate) == learner.fits_every_step(candidate, opcode)
+    }
+  }
+}
+
+// The manual is written from a record of just those steps.
+claim before manual.write(studies, tried) {
+  learner.has_every_step(studies)
+    and learner.has_only_steps(studies)
+    and last trial.try_programs returned latest
+    and identical(latest, tried)
+}
+
+// No later step can refute either of them.
+claim before learner.watch_step(_, _) { Table.text never called and manual.write never called }
+
+// Nothing is saved until the test programs have run, or if the processor ever failed.
+claim before io.save(_, _) {
+  trial.try_programs returned _ and learner.watch_step never failed
+}
+
+// Nothing else is saved.
+claim before io.save(_, contents) {
+  (any Table.text(_) returned text { text.bytes == contents })
+    or any manual.write(_, _) returned text { text.bytes == contents }
+}
+
+// Starting the processor's program counts as a use of files.
+claim never uses files except [io.read, io.make_folders, io.save, Attached.start]
 
 // Works out what an unknown processor's opcodes do, and writes its manual and its emulator.
 type Action =
