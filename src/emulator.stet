@@ -14,7 +14,7 @@ pub data Table { opcodes: List<Verdict> }
 pub Table is Json { is_saved = true }
 
 // The table's JSON, with a line for each opcode, so that two tables can be compared.
-pub fn Table.text(self) -> Text {
+pub fn Table.text(self) -> Text uses nothing {
   "\{\"opcodes\":[\n{@opcodes.map(verdict => json.encode(verdict)).join(",\n")}\n]}\n"
 }
 

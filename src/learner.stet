@@ -49,7 +49,7 @@ pub spec fn fits_every_step(candidate: Instruction, opcode: Int) -> Bool {
 }
 
 // Each opcode has its own random numbers, so what one does can't change another's experiments.
-pub fn study_all(experiments: Int, seed: Int) -> List<Study> {
+pub fn study_all(experiments: Int, seed: Int) -> List<Study> uses Processor {
   claim if succeeds { has_every_step(result) and has_only_steps(result) }
 
   var studies = List<Study>()

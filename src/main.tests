@@ -141,3 +141,22 @@ test "a processor that quits, however late, leaves the old files as they were"
 
   expect io.read_text("out/table.json") == "old" and io.read_text("out/manual.md") == "old"
 }
+
+test "the options reach both the experiments and the programs"
+    with Fs, Disk, FileInfo, FileControl = FakeDisk.new() {
+  io.make_folders("out")
+  var programs = List<State>()
+  for seed in [5, 6] {
+    var bench = Bench { fault: :sound }
+    options = Learn { processor: none, experiments: 100, programs: 3, seed }
+    with Processor = Wren.new() {
+      with Processor = edit bench { study_and_publish("out", options) }
+    }
+
+    expect bench.sessions.count(session => session.start.opcode() == 0x81) == 100
+    expect bench.sessions.count(session => session.is_program()) == 3
+    programs.push(bench.sessions[bench.sessions.size - 1].start)
+  }
+
+  expect programs[0] != programs[1]
+}

@@ -12,7 +12,7 @@ const legend: Str = embed "legend.md"
 // A page shows this many groups of survivors. The emulator's table has them all.
 const most_families_shown = 6
 
-pub fn write(studies: [Study], trial: Trial) -> Text {
+pub fn write(studies: [Study], trial: Trial) -> Text uses nothing {
   verdicts = studies.map(study => study.verdict())
   var text =
     "# Processor reference\n\n{summary(studies, trial)}\n\n{opcode_map(verdicts)}\n{legend}"

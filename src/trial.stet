@@ -22,7 +22,7 @@ pub data Trial {
 
 // A program's steps are observations too. So a mismatch withdraws that opcode's description, and
 // the table that's left is tried on new programs. Each round but the last withdraws at least one.
-pub fn try_programs(edit studies: List<Study>, programs: Int, seed: Int) -> Trial {
+pub fn try_programs(edit studies: List<Study>, programs: Int, seed: Int) -> Trial uses Processor {
   proved require studies.size == opcode_count
   claim if succeeds { has_gained_steps(old studies, studies) }
 
