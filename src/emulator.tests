@@ -2,6 +2,7 @@ import ./arithmetic { FlagRule, RuleSet }
 import ./family { Family }
 import ./instruction { Behavior, Form, Instruction, Length, Pair }
 import ./machine { Memory, Pattern, Registers }
+import ./vocabulary
 
 fn plain(behavior: Behavior, length: Length) -> Instruction {
   Instruction { form: Form { behavior, length } }
@@ -56,4 +57,38 @@ test "survivors that differ in just a flag stop it too" {
 test "a table reads back from its text" {
   text = small_table().text()
   expect json.decode_strict<Table>(text) == small_table() and text.lines().size == 258
+}
+
+test "every candidate in the vocabulary reads back from a table" {
+  var table = small_table()
+  table.opcodes[9] = :ambiguous(vocabulary.families)
+  for i, rule in FlagRule.all {
+    flag_rules = [rule, :set, :zero, :carry]
+    table.opcodes[10 + i] = :explained(Instruction { ..plain(:nothing, 3), flag_rules })
+  }
+
+  expect json.decode_strict<Table>(table.text()) == table
+}
+
+test "a jump to itself is a halt, unless it changes something" {
+  jump = plain(:jump(:always, :relative_to_opcode), 2)
+  (instruction, expected) = each(
+    (jump, Run { steps: 1, stop: :halted }),
+    (Instruction { ..jump, flag_rules: [:set; 4] }, Run { steps: 2, stop: :halted }),
+    (Instruction { ..jump, flag_rules: [:toggled; 4] }, Run { steps: 9, stop: :out_of_steps }),
+    (plain(:count_down(:a, :relative_to_opcode), 2), Run { steps: 9, stop: :out_of_steps }),
+  )
+
+  var state = State { registers: Registers {}, memory: Memory { pattern: [0] } }
+  table = Table { opcodes: List.filled(opcode_count, Verdict.explained(instruction)) }
+  expect table.run(edit state, 9) == expected
+}
+
+test "the report names an ambiguous opcode, and shows the state before it" {
+  start = State { registers: Registers {}, memory: Memory { pattern: [4] } }
+  (run, end) = run_program([4], 1000)
+  expect run.report(start, end) == """
+    Stopped at ambiguous opcode 04, whose survivors disagree here, after 127 steps
+    A=7f B=00 X=00 Y=00 SP=0000 PC=007f flags=----
+    """
 }

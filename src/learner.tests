@@ -1,5 +1,6 @@
+import ./arithmetic { Binary, FlagRule }
 import ./family { Family }
-import ./instruction { Form, Instruction }
+import ./instruction { Behavior, Form, Instruction, Place }
 import ./machine { Memory, Registers }
 import ./observation { agrees }
 import ./verdict { Verdict }
@@ -59,6 +60,35 @@ test "too few experiments never give a wrong answer" (seed: u32, count: u8) {
     :ambiguous(survivors) => expect survivors.any(family => family.has(hidden))
     :unexplained => panic("it's in the vocabulary")
   }
+}
+
+// The vocabulary lists each behavior once. If it left one out that had no synonym, an ordinary
+// opcode would be marked unexplained.
+test "an instruction that's left out as a synonym is still described" {
+  (first, second) = each((Place.register(:a), Place.register(:b)), (:field(1), :field(2)))
+  behavior = each(
+    Binary.all.map(operation => Behavior.binary(operation, first, :place(first))) + [
+      :binary(:test_bits, second, :place(first)),
+      :exchange(second, first),
+      :exchange(first, first),
+    ]
+  )
+
+  var rng = random.new(1)
+  for rules in FlagRule.all.chunks(4) {
+    var hidden = Instruction { form: Form { behavior, length: 2 } }
+    hidden.flag_rules[..rules.size].copy_from(rules)
+    expect verdict_on(hidden, 100, edit rng) != :unexplained
+  }
+}
+
+test "experiments stop as soon as an opcode is unexplained" with Processor = Wren.new() {
+  var rng = random.new(1)
+  study = study_opcode(0x0f, 500, edit rng)
+  last = study.clues.last() else panic("something ruled the candidates out")
+  expect last.survivors_left == 0
+  expect Processor.load.calls.count(call => call.args.state == last.before) == 1
+  expect Processor.load.calls.last()?.args.state == last.before
 }
 
 test "the Wren" with Processor = Wren.new() {
