@@ -25,8 +25,9 @@ expect_page 06 '| unchanged | result has even parity |'
 expect_page 07 'if Z = 0: PC ← here+d' 'Length: 2'
 expect_page 08 '[SP] ← low byte of next; SP ← SP - 1; [SP] ← high byte of next'
 
-# A processor that fails gets exit code 3, and the manual from before is left as it was.
+# A processor that fails gets exit code 3, and the files from before are left as they were.
 cp heron/manual.md before.md
+cp heron/table.json before.json
 expect_failure() {
   printf '#!/bin/sh\n%s\n' "$1" > faulty
   chmod +x faulty
@@ -35,9 +36,17 @@ expect_failure() {
   [ "$code" = 3 ] || { echo "$1: expected exit code 3, but got $code: $(cat err)"; exit 1; }
   expect_text err "$4"
   cmp heron/manual.md before.md
+  cmp heron/table.json before.json
 }
 
 expect_failure 'read load; read step' ./faulty 60s 'at opcode 00, it quit'
 expect_failure 'echo nonsense; exec cat > /dev/null' ./faulty 60s "its answer isn't a state: nonsense"
 expect_failure 'exec sleep 60' ./faulty 200ms "it didn't answer"
 expect_failure '' ./missing 60s 'its program'
+
+# The processor's program is killed when learn ends. It shares learn's standard error, so the pipe
+# would stay open for as long as it lived.
+printf '#!/bin/sh\necho nonsense\nexec sleep 60\n' > faulty
+"$PROGRAM" learn heron --processor ./faulty 2>&1 | timeout 30 cat > err ||
+  { echo "the processor's program outlived learn"; exit 1; }
+expect_text err "its answer isn't a state: nonsense"
