@@ -5,7 +5,7 @@ import ./processor { Processor }
 
 pub type Fault =
   | sound
-  | warm_nop          // No single step can show this: once it's running, opcode 00 also clears A.
+  | warm(List<u8>)    // No single step can show this: once it's running, these opcodes clear A.
   | quits_after(Int)  // It answers this many steps.
 
 // A state that was loaded, and the answer to each step that followed.
@@ -26,7 +26,7 @@ pub Bench is Processor {
     edit state = @state else panic("a state was loaded")
     edit answers = @sessions[@sessions.size - 1].answers
     var after: Outcome = outcome
-    is_faulty = @fault is :warm_nop and not answers.is_empty() and state.opcode() == 0x00
+    is_faulty = @fault is :warm(opcodes) and not answers.is_empty() and opcodes.has(state.opcode())
     if is_faulty { after.registers.set(:a, 0) }
     advance(edit state, after)
     if is_faulty { Processor.load(state) }

@@ -112,7 +112,7 @@ test "all that's published is true of what the processor did"
     with Fs, Disk, FileInfo, FileControl = FakeDisk.new() {
   set_time_limit(120s)
 
-  // The fewer the experiments, the more is ambiguous, or is left for the programs to refute.
+  // The fewer the experiments, the more is ambiguous.
   text =
     audited_manual(:sound, Learn { processor: none, experiments: each(3, 8, 100), programs: 40 })
   expect text.contains("- The emulator matched the original on ")
@@ -120,10 +120,18 @@ test "all that's published is true of what the processor did"
 
 test "a description that a program refutes is in neither file"
     with Fs, Disk, FileInfo, FileControl = FakeDisk.new() {
-  text = audited_manual(:warm_nop, Learn { processor: none, experiments: 100, programs: 40 })
+  text = audited_manual(:warm([0x00]), Learn { processor: none, experiments: 100, programs: 40 })
   expect text.contains("- Withdrawn after failing in a program: 1 (00)\n")
   expect text.contains("- The emulator matched the original on 40 fresh programs: ")
   expect json.decode<Table>(io.read("out/table.json")).opcodes[0] == :unexplained
+}
+
+test "several descriptions can be withdrawn in one run"
+    with Fs, Disk, FileInfo, FileControl = FakeDisk.new() {
+  // Opcode ff is ambiguous until a program refutes it.
+  fault = Fault.warm([0x02, 0x25, 0x81, 0xc1, 0xff])
+  text = audited_manual(fault, Learn { processor: none, experiments: 100, programs: 40 })
+  expect text.contains("- Withdrawn after failing in a program: 5 (02 25 81 c1 ff)\n")
 }
 
 test "a processor that quits, however late, leaves the old files as they were"

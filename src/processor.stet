@@ -13,6 +13,9 @@ pub port Processor {
 pub data Broken { reason: Text }
 
 pub fn step() -> Outcome {
+  claim Processor.step.calls.size == 1
+  claim if succeeds { Processor.step returned :stepped(result) }
+
   match Processor.step() {
     :stepped(outcome) => outcome
     :broken(reason) => fail Broken { reason }

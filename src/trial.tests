@@ -11,7 +11,7 @@ test "the emulator matches the Wren on every opcode that it can run" with Proces
 }
 
 test "a description that fails in a program is withdrawn" with Processor = Wren.new() {
-  with Processor = Bench { fault: :warm_nop } {
+  with Processor = Bench { fault: :warm([0x00]) } {
     var studies = learner.study_all(200, 1)
     expect studies[0].verdict() is :explained(_)
     trial = try_programs(edit studies, 100, 1)
