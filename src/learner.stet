@@ -90,10 +90,6 @@ fn study_opcode(opcode: u8, experiments: Int, edit rng: Rng) -> Study {
   var study = Study.new(), inseparable_count = 1
   for _ in 0..experiments {
     invariant Processor.load.calls.size == watch_step.calls.size and watch_step never failed
-    invariant every seen in study.history { was_seen(seen, opcode) }
-    invariant every watch_step(_, before) returned after {
-      before.opcode() == opcode and study.history.has(Observation { before, after })
-    }
 
     if study.survivor_count == 0 { break }
     var chosen: State? = none

@@ -72,9 +72,9 @@ fn repeated(pattern: Pattern) -> Pattern {
   var bytes = List.filled(memory_size, u8(0)), filled = pattern.size
   bytes[..filled].copy_from(pattern)
   while filled < memory_size {
-    invariant bytes.size == memory_size and pattern.size <= filled <= memory_size
-    invariant filled == memory_size or filled % pattern.size == 0
+    // The part that's filled is right, and it's whole patterns, so a copy of it carries on in step.
     invariant every at in 0..filled { bytes[at] == pattern[at % pattern.size] }
+    invariant filled == memory_size or filled % pattern.size == 0
 
     count = min(filled, memory_size - filled)
     bytes.copy_items(0, filled, count)

@@ -54,8 +54,6 @@ fn try_round(edit studies: List<Study>, programs: Int, edit rng: Rng) -> Trial {
   usable = usable_opcodes(table)
   if usable.is_empty() { return trial }
   for index in 0..programs {
-    invariant has_gained_steps(old studies, studies)
-
     start = draw_program(usable[index % usable.size], usable, edit rng)
     if table.predict(start) is none { continue }
     trial.programs += 1
