@@ -22,7 +22,10 @@
   go by the flags' labels. What sets each flag is learned.
 - An instruction that never uses the next one's address, such as a return, is given the shortest
   length that holds its operands, and its page says so.
-- A write of the value that's already there can't be seen, and counts as no write.
+- A write of the value that's already there can't be seen, and counts as no write, even if an attached
+  processor reports it.
+- A page's steps are read in order. Where a count-down's counter is half of its target, the jump goes
+  by the pair from before the count, and the page says "as it was".
 - Experiments on an opcode stop as soon as it's unexplained.
 - A page shows at most six groups of survivors, and counts the rest. The table has them all.
 - A test program runs for at most 200 steps, and ends early where the emulator would stop.

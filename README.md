@@ -67,23 +67,43 @@ another with no load between them.
 
 ## What's proved
 
-- An opcode's verdict names exactly those candidates in the vocabulary that agree with every
-  recorded observation of it. So a description fits them all, an explained opcode has no rival, and
-  an opcode is unexplained just when nothing fits.
+- The table that `learn` saves names, for each opcode, exactly those candidates in the vocabulary
+  that agree with every step of it that was taken, in an experiment or in a test program. So a
+  description fits them all, an explained opcode has no rival, and an opcode is unexplained just
+  when nothing fits. The manual is written from a record of those same steps and no others.
+- An opcode is ambiguous only if at least two different candidates fit.
 - To agree is to predict every register, every flag and all 65,536 bytes of memory.
-- Every answer to a step is recorded as an observation.
-- The emulator predicts a step only if every survivor would do the same thing, and never at an
-  unexplained opcode. Predicting a step and reading a processor's answer can't crash.
+- Every answer to a step is recorded under the opcode that it executed, with the state that was
+  loaded or that the earlier answers led to. An opcode's count of observations is the number recorded.
+- Nothing is saved before the test programs have run, or if the processor failed to answer a step.
+- The emulator predicts a step just when every survivor in its table would do the same thing, and
+  never at an unexplained opcode. A run applies only such steps, each with exactly its predicted
+  effect, and says that it stopped at an ambiguous or unexplained opcode only if it did.
+- Predicting a step and reading a processor's answer can't crash.
 
-The compiler also checks that only main can name the built-in processor. The learner reaches it
-through two operations, load and step.
+The compiler also checks that only main can name the built-in processor, and that the learner reaches
+nothing but two operations, load and step. It has no files, no clock and no randomness but the seed.
+
+The proofs stop at three places. They take as given which candidates the vocabulary has, and what
+each one predicts. They take the processor's answers as they come from load and step, so they don't
+cover the lines that pass to an attached program. And they end where a table or a record is turned
+into text.
 
 ## What's only tested
 
-- That an observation is filed under the right opcode, with the state that the processor was in.
-- That the pages' words and counts, and the saved table, say what the verdicts do.
-- That an ambiguous opcode has at least two different survivors, and can be emulated where they agree.
+- What each candidate predicts, and that its page says the same. A reader in the tests
+  (src/reader.tests) follows a page from its words and the legend alone, and shares no decoding or
+  arithmetic with the emulator. The two are compared on every form in the vocabulary, in 16 states
+  each, and on every flag rule of every operation. Each form's name is checked against its operation.
+- That the saved files say what the verdicts do. Both are read back and held against a separate record
+  of every step (src/audit.tests): the words, counts, evidence, opcode map, summary and withdrawals.
+- That no candidate is counted twice, and that those left out as synonyms are still described.
 - That the experiments get down to one survivor, or to several that behave alike.
-- What each candidate predicts, which the proofs take as given, and that the emulator runs whole
-  programs correctly. It's compared with the Wren and the Heron, which share none of its decoding or
-  arithmetic.
+- That the emulator runs whole programs correctly, and knows when they've halted. It's compared with
+  the Wren and the Heron, which have only some of the vocabulary's forms.
+- That the same seed gives the same manual, and that an attached program is driven as described above.
+
+## What's checked as it runs
+
+`run` refuses a table unless it has 256 opcodes, each well formed. It can't tell whether a table that
+was edited by hand is still true of the processor.
