@@ -27,6 +27,13 @@ claim before Table.text(table) {
   }
 }
 
+// It calls an opcode ambiguous only if it offers a choice.
+claim before Table.text(table) {
+  every verdict in table.opcodes {
+    if verdict is :ambiguous(_) { verdict.names_several() }
+  }
+}
+
 // The manual is written from a record of just those steps.
 claim before manual.write(studies, tried) {
   learner.has_every_step(studies)

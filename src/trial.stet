@@ -43,6 +43,10 @@ pub fn table_of(studies: [Study]) -> Table {
     }
   }
 
+  claim every verdict in result.opcodes {
+    if verdict is :ambiguous(_) { verdict.names_several() }
+  }
+
   Table { opcodes: studies.map(study => study.verdict()) }
 }
 

@@ -16,3 +16,9 @@ pub spec fn Verdict.names(self, candidate: Instruction) -> Bool {
     :unexplained => false
   }
 }
+
+pub spec fn Verdict.names_several(self) -> Bool {
+  self is :ambiguous(survivors) and any rival: Instruction {
+    is_among(rival, survivors) and rival != survivors[0].first_member()
+  }
+}
