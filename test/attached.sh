@@ -44,6 +44,9 @@ expect_failure 'echo nonsense; exec cat > /dev/null' ./faulty 60s "its answer is
 expect_failure 'exec sleep 60' ./faulty 200ms "it didn't answer"
 expect_failure '' ./missing 60s 'its program'
 
+# This one prints its state as it starts, so each answer would be taken for the next step's.
+expect_failure "echo 0 0 0 0 0000 0 0; exec '$heron'" ./faulty 60s 'more answers than steps'
+
 # The processor's program is killed when learn ends. It shares learn's standard error, so the pipe
 # would stay open for as long as it lived.
 printf '#!/bin/sh\necho nonsense\nexec sleep 60\n' > faulty
