@@ -26,13 +26,14 @@ expect_page 07 'if Z = 0: PC ← here+d' 'Length: 2'
 expect_page 08 '[SP] ← low byte of next; SP ← SP - 1; [SP] ← high byte of next'
 
 # A processor that fails gets exit code 3, and the files from before are left as they were.
+brief='--experiments 10 --programs 5'
 cp heron/manual.md before.md
 cp heron/table.json before.json
 expect_failure() {
   printf '#!/bin/sh\n%s\n' "$1" > faulty
   chmod +x faulty
   code=0
-  "$PROGRAM" learn heron --processor "$2" --timeout "$3" > out 2> err || code=$?
+  "$PROGRAM" learn heron --processor "$2" --timeout "$3" $brief > out 2> err || code=$?
   [ "$code" = 3 ] || { echo "$1: expected exit code 3, but got $code: $(cat err)"; exit 1; }
   expect_text err "$4"
   cmp heron/manual.md before.md
@@ -46,6 +47,15 @@ expect_failure '' ./missing 60s 'its program'
 
 # This one prints its state as it starts, so each answer would be taken for the next step's.
 expect_failure "echo 0 0 0 0 0000 0 0; exec '$heron'" ./faulty 60s 'more answers than steps'
+
+# Nothing is published unless there was one answer to each step. Here the first answer is repeated,
+# or the last, or one that's drawn from those between, or all of them.
+"$PROGRAM" learn brief --processor "$heron" $brief > out
+steps=$(sed -n 's/- Observed steps: //p' out | tr -d ,)
+drawn=$(python3 -c "import random; print(*random.sample(range(2, $steps), 3))")
+for answer in 1 "$steps" $drawn ''; do
+  expect_failure "'$heron' | sed -u ${answer}p" ./faulty 60s 'more answers than steps'
+done
 
 # The processor's program is killed when learn ends. It shares learn's standard error, so the pipe
 # would stay open for as long as it lived.
