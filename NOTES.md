@@ -30,7 +30,8 @@
 - A page shows at most six groups of survivors, and counts the rest. The table has them all.
 - A test program runs for at most 200 steps, and ends early where the emulator would stop.
 - `learn` exits with 0 even if some opcodes are ambiguous or unexplained. If the processor quits,
-  stalls or answers nonsense, nothing is published. Its program is killed when `learn` ends.
+  stalls, answers nonsense or gives more answers than steps, nothing is published. Its program is
+  killed when `learn` ends.
 - `learn` replaces table.json and then manual.md. Each is saved whole, but a run that's killed
   between the two leaves the new table beside the old manual.
 - `run` starts with every register, flag and byte zero, apart from the program and PC. It has halted

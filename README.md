@@ -63,7 +63,8 @@ of memory. Its program reads two kinds of line, with numbers in hexadecimal:
 | `step` | Execute one instruction. Answer `A B X Y ZNCV SP PC`, then `ADDRESS=VALUE` for each byte that changed, and flush the line. |
 
 ZNCV is four binary digits, so an answer might be `37 0 0 0 0010 fffe 107 80=37`. A step may follow
-another with no load between them.
+another with no load between them. When the input ends, exit without answering. `learn` waits for
+that for as long as `--timeout`, and publishes nothing if an answer is left over.
 
 ## What's proved
 

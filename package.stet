@@ -10,3 +10,5 @@ limits src/main.stet
   only src/attached may use programs
   only src/processor may use src/processor.Processor.step
   only src/learner may use src/processor.step
+  only src/processor may use src/processor.Processor.finish
+  only src/main may use src/processor.finish

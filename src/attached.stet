@@ -1,7 +1,7 @@
 // A processor that another program single-steps, by lines on its standard input and output.
 import codec
 import exec
-import net
+import net { Net }
 import streams
 import system
 import tasks
@@ -54,5 +54,19 @@ pub Attached is Processor {
       else return :broken("its answer isn't a state: {codec.escape_bytes(@lines.line())}")
 
     :stepped(outcome)
+  }
+
+  // An answer doesn't say which step it's for. If the program gave one too many, each later one was
+  // taken for the next step's, and the last is still unread.
+  fn finish(edit self) -> Processor.finish {
+    Net.close(@input)
+
+    // It has answered every step, so it's free to end in any other way, or not to end at all.
+    has_more = tasks.limit_waits(@timeout, () => @output.next_line(edit @lines)) catch _ { false }
+    if has_more and protocol.parse_outcome(@lines.line()) is not none {
+      return :broken("it gave more answers than steps")
+    }
+
+    :finished
   }
 }

@@ -34,6 +34,8 @@ pub Bench is Processor {
     @steps += 1
     :stepped(after)
   }
+
+  fn finish(self) -> Processor.finish { :finished }
 }
 
 fn advance(edit state: State, after: Outcome) {

@@ -13,6 +13,7 @@ type Planted { hidden: Instruction, state: State }
 Planted is Processor {
   fn load(edit self, state: State) { @state = state }
   fn step(edit self) -> Processor.step { :stepped(@hidden.execute(@state).outcome()) }
+  fn finish(self) -> Processor.finish { :finished }
 }
 
 fn verdict_on(hidden: Instruction, experiments: Int, edit rng: Rng) -> Verdict {

@@ -47,8 +47,11 @@ claim before learner.watch_step(_, _) { Table.text never called and manual.write
 
 // Nothing is saved until the test programs have run, or if the processor ever failed.
 claim before io.save(_, _) {
-  trial.try_programs returned _ and learner.watch_step never failed
+  trial.try_programs returned _ and learner.watch_step never failed and processor.finish returned _
 }
+
+// The check that ends the session covers every step.
+claim before learner.watch_step(_, _) { processor.finish never called }
 
 // Nothing else is saved.
 claim before io.save(_, contents) {
@@ -112,6 +115,7 @@ fn learn(folder: Path, options: Learn) -> u8 {
 fn study_and_publish(folder: Path, options: Learn) {
   var studies = learner.study_all(options.experiments, options.seed)
   tried = trial.try_programs(edit studies, options.programs, options.seed)
+  processor.finish()
   io.save("{folder}/table.json", trial.table_of(studies).text())
   io.save("{folder}/manual.md", manual.write(studies, tried))
   Console.print(manual.summary(studies, tried))

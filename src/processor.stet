@@ -8,6 +8,9 @@ pub port Processor {
 
   // Executes one instruction. A processor that stopped working says why.
   step() within forever -> stepped(Outcome) | broken(Text)
+
+  // Ends the session, and says whether each answer can be trusted to belong to its step.
+  finish() within forever -> finished | broken(Text)
 }
 
 pub data Broken { reason: Text }
@@ -20,5 +23,15 @@ pub fn step() -> Outcome {
     :stepped(outcome) => outcome
     :broken(reason) => fail Broken { reason }
     :timed_out | :canceled | :malformed => fail Broken { reason: "it gave no answer" }
+  }
+}
+
+pub fn finish() {
+  claim succeeds == (Processor.finish returned :finished)
+
+  match Processor.finish() {
+    :finished => {}
+    :broken(reason) => fail Broken { reason }
+    :timed_out | :canceled | :malformed => fail Broken { reason: "it didn't finish" }
   }
 }

@@ -37,6 +37,8 @@ pub Wren is Processor {
     registers = Registers { general: @general, flags: @flags, sp: @sp, pc: @pc }
     :stepped(Outcome { registers, writes: replace(edit @changes, []) })
   }
+
+  fn finish(self) -> Processor.finish { :finished }
 }
 
 fn Wren.execute(edit self, opcode: Int) {

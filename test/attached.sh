@@ -57,6 +57,14 @@ for answer in 1 "$steps" $drawn ''; do
   expect_failure "'$heron' | sed -u ${answer}p" ./faulty 60s 'more answers than steps'
 done
 
+# One that has answered each step may end as it likes.
+for ending in 'echo goodbye' 'printf goodbye' 'exit 1' 'exec sleep 60'; do
+  printf '#!/bin/sh\n"%s"\n%s\n' "$heron" "$ending" > sound
+  chmod +x sound
+  "$PROGRAM" learn sound.out --processor ./sound --timeout 5s $brief > out
+  cmp sound.out/manual.md brief/manual.md
+done
+
 # The processor's program is killed when learn ends. It shares learn's standard error, so the pipe
 # would stay open for as long as it lived.
 printf '#!/bin/sh\necho nonsense\nexec sleep 60\n' > faulty
