@@ -115,6 +115,9 @@ pub fn watch_step(edit study: Study, before: State) -> Outcome {
       and study.history == old study.history + [Observation { before, after: result }]
   }
 
+  // So a candidate, which writes at most two bytes, is judged by the third write at the latest.
+  claim if succeeds { result.lists_only_changes(before.memory) }
+
   after = processor.step() catch e {
     fail Broken { reason: "at opcode {before.opcode().hex(2)}, {e.reason}" }
   }

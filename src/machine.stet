@@ -113,6 +113,14 @@ pub fn Outcome.byte_at(self, address: u16, memory: Memory) -> u8 {
   memory.read(address)
 }
 
+// Whether each write changes its byte, and no two are to the same address.
+pub spec fn Outcome.lists_only_changes(self, memory: Memory) -> Bool {
+  every i, write in @writes {
+    write.value != memory.read(write.address)
+      and every j in 0..i { @writes[j].address != write.address }
+  }
+}
+
 // Whether `next` is the state that this outcome leaves, after a step from `before`.
 pub spec fn Outcome.leads_to(self, before: State, next: State) -> Bool {
   next.registers == @registers and every address: u16 {
