@@ -111,17 +111,18 @@ fn study_opcode(opcode: u8, experiments: Int, edit rng: Rng) -> Study {
 pub fn watch_step(edit study: Study, before: State) -> Outcome {
   claim processor.step.calls.size == 1
   claim if succeeds {
-    processor.step returned result
+    (last processor.step returned answer and result.is_same_as(answer, before.memory))
       and study.history == old study.history + [Observation { before, after: result }]
   }
 
   // So a candidate, which writes at most two bytes, is judged by the third write at the latest.
   claim if succeeds { result.lists_only_changes(before.memory) }
 
-  after = processor.step() catch e {
+  reported = processor.step() catch e {
     fail Broken { reason: "at opcode {before.opcode().hex(2)}, {e.reason}" }
   }
 
+  after = reported.without_idle_writes(before.memory)
   study.observe(before, after)
   after
 }

@@ -106,11 +106,56 @@ pub data Outcome { registers: Registers, writes: List<Write> = [] }
 
 // Returns what an address holds afterward, given the memory from before.
 pub fn Outcome.byte_at(self, address: u16, memory: Memory) -> u8 {
-  for write in reverse @writes {
+  claim result == (last_stored(@writes, address) else memory.read(address))
+
+  for at, write in reverse @writes {
+    invariant last_stored(@writes, address) == last_stored(@writes[..at], address)
+
     if write.address == address { return write.value }
   }
 
   memory.read(address)
+}
+
+spec fn last_stored(writes: [Write], address: u16) -> u8? {
+  last = try writes.last()
+  if last.address == address { last.value } else { last_stored(writes[..writes.size - 1], address) }
+}
+
+// Leaves out the writes that are overwritten, or that store what was already there.
+pub fn Outcome.without_idle_writes(self, memory: Memory) -> Outcome {
+  claim result.is_same_as(self, memory) and result.lists_only_changes(memory)
+
+  var latest = Map<u16, u8>()
+  for at, write in @writes {
+    invariant every other: u16 { latest.get(other) == last_stored(@writes[..at], other) }
+
+    latest[write.address] = write.value
+  }
+
+  var writes = List<Write>()
+  for address, value in latest {
+    invariant Outcome { registers: @registers, writes }.lists_only_changes(memory)
+    invariant every write in writes { not _rest.has(write.address) }
+    invariant every other: u16 {
+      (last_stored(writes, other) else memory.read(other))
+        == if _rest.has(other) {
+          memory.read(other)
+        } else {
+          latest.get(other) else memory.read(other)
+        }
+    }
+
+    if value != memory.read(address) { writes.push(Write { address, value }) }
+  }
+
+  Outcome { registers: @registers, writes }
+}
+
+// Whether the two leave the same registers and the same memory.
+pub spec fn Outcome.is_same_as(self, other: Outcome, memory: Memory) -> Bool {
+  @registers == other.registers
+    and every address: u16 { @byte_at(address, memory) == other.byte_at(address, memory) }
 }
 
 // Whether each write changes its byte, and no two are to the same address.

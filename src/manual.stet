@@ -162,9 +162,8 @@ fn changes(clue: Clue) -> Text {
   if after.sp != before.sp { parts.push("SP={after.sp.hex(4)}") }
   if after.pc != before.pc { parts.push("PC={after.pc.hex(4)}") }
   if after.flags != before.flags { parts.push("flags={after.flag_letters()}") }
-  for address in Set.of(clue.after.writes.map(write => write.address)) {
-    value = clue.after.byte_at(address, clue.before.memory)
-    if value != clue.before.memory.read(address) { parts.push("[{address.hex(4)}]={value.hex(2)}") }
+  for write in clue.after.without_idle_writes(clue.before.memory).writes {
+    parts.push("[{write.address.hex(4)}]={write.value.hex(2)}")
   }
 
   if parts.is_empty() { "none" } else { "`{parts.join(" ")}`" }
