@@ -36,6 +36,7 @@ expect_failure() {
   "$PROGRAM" learn heron --processor "$2" --timeout "$3" $brief > out 2> err || code=$?
   [ "$code" = 3 ] || { echo "$1: expected exit code 3, but got $code: $(cat err)"; exit 1; }
   expect_text err "$4"
+  [ "$(wc -c < err)" -le 1000 ] || { echo "$1: the message is too long to read"; exit 1; }
   cmp heron/manual.md before.md
   cmp heron/table.json before.json
 }
@@ -43,6 +44,9 @@ expect_failure() {
 expect_failure 'read load; read step' ./faulty 60s 'at opcode 00, it quit'
 expect_failure 'echo nonsense; exec cat > /dev/null' ./faulty 60s "its answer isn't a state: nonsense"
 expect_failure 'exec sleep 60' ./faulty 200ms "it didn't answer"
+expect_failure 'exec cat /dev/zero' ./faulty 1s 'its answer is over 1,048,576 bytes long'
+expect_failure 'head -c 500000 /dev/zero; echo; exec cat > /dev/null' ./faulty 60s "isn't a state"
+expect_failure 'read load; read step; printf 0' ./faulty 60s 'at opcode 00, it quit'
 expect_failure '' ./missing 60s 'its program'
 
 # This one prints its state as it starts, so each answer would be taken for the next step's.
