@@ -32,6 +32,7 @@
 - `learn` exits with 0 even if some opcodes are ambiguous or unexplained. If the processor quits,
   stalls, answers nonsense or gives more answers than steps, nothing is published. Its program is
   killed when `learn` ends.
+- An answer of over 1,048,576 bytes is nonsense. One that lists every address once is half of that.
 - `learn` replaces table.json and then manual.md. Each is saved whole, but a run that's killed
   between the two leaves the new table beside the old manual.
 - `run` starts with every register, flag and byte zero, apart from the program and PC. It has halted

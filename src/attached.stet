@@ -3,11 +3,13 @@ import codec
 import exec
 import net { Net }
 import streams
-import system
 import tasks
 import ./machine { State }
 import ./processor { Broken, Processor }
 import ./protocol
+
+const most_answer_bytes = 1 << 20  // It's about twice an answer that lists all of memory.
+const most_bytes_quoted = 200
 
 // Dropping it ends the program.
 pub type Attached {
@@ -35,7 +37,13 @@ pub fn Attached.start(program: Setting, timeout: Duration) -> Attached {
 
   input = Exec.stream(child, :input) else panic("the input is a pipe")
   output = Exec.stream(child, :output) else panic("the output is a pipe")
-  Attached { child, input, output, lines: streams.LineReader.new(system.no_limit), timeout }
+  Attached {
+    child,
+    input,
+    output,
+    lines: streams.LineReader.new_fail_fast(most_answer_bytes),
+    timeout,
+  }
 }
 
 pub Attached is Processor {
@@ -46,12 +54,16 @@ pub Attached is Processor {
       @input.add(replace(edit @unsent, "") + "step\n")
       @output.next_line(edit @lines)
     }) catch e {
-      return :broken("it didn't answer: {e}")
+      return :broken(match e.cause {
+        :long_line(..) => "its answer is over {most_answer_bytes.with_commas()} bytes long"
+        :gone => "it quit"
+        else => "it didn't answer: {e}"
+      })
     }
 
     if not has_answered { return :broken("it quit") }
     outcome = protocol.parse_outcome(@lines.line())
-      else return :broken("its answer isn't a state: {codec.escape_bytes(@lines.line())}")
+      else return :broken("its answer isn't a state: {quoted(@lines.line())}")
 
     :stepped(outcome)
   }
@@ -69,4 +81,9 @@ pub Attached is Processor {
 
     :finished
   }
+}
+
+fn quoted(line: [u8]) -> Text {
+  start = codec.escape_bytes(line.first_items(most_bytes_quoted))
+  if line.size > most_bytes_quoted { "{start}..." } else { start }
 }

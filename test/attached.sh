@@ -44,7 +44,7 @@ expect_failure() {
 expect_failure 'read load; read step' ./faulty 60s 'at opcode 00, it quit'
 expect_failure 'echo nonsense; exec cat > /dev/null' ./faulty 60s "its answer isn't a state: nonsense"
 expect_failure 'exec sleep 60' ./faulty 200ms "it didn't answer"
-expect_failure 'exec cat /dev/zero' ./faulty 1s 'its answer is over 1,048,576 bytes long'
+expect_failure 'head -c 50000000 /dev/zero; exec sleep 60' ./faulty 30s 'its answer is over 1,048,576 bytes long'
 expect_failure 'head -c 500000 /dev/zero; echo; exec cat > /dev/null' ./faulty 60s "isn't a state"
 expect_failure 'read load; read step; printf 0' ./faulty 60s 'at opcode 00, it quit'
 expect_failure '' ./missing 60s 'its program'
