@@ -69,9 +69,11 @@ for ending in 'echo goodbye' 'printf goodbye' 'exit 1' 'exec sleep 60'; do
   cmp sound.out/manual.md brief/manual.md
 done
 
-# The processor's program is killed when learn ends. It shares learn's standard error, so the pipe
-# would stay open for as long as it lived.
-printf '#!/bin/sh\necho nonsense\nexec sleep 60\n' > faulty
-"$PROGRAM" learn heron --processor ./faulty 2>&1 | timeout 30 cat > err ||
-  { echo "the processor's program outlived learn"; exit 1; }
-expect_text err "its answer isn't a state: nonsense"
+# The processor's program is killed when learn ends, along with whatever it started. They share
+# learn's standard error, so the pipe would stay open for as long as one of them lived.
+for stall in 'echo nonsense; exec sleep 60' '(echo nonsense; exec sleep 60) | cat'; do
+  printf '#!/bin/sh\n%s\n' "$stall" > faulty
+  "$PROGRAM" learn heron --processor ./faulty 2>&1 | timeout 30 cat > err ||
+    { echo "$stall: it outlived learn"; exit 1; }
+  expect_text err "its answer isn't a state: nonsense"
+done
