@@ -31,7 +31,8 @@
 - A test program runs for at most 200 steps, and ends early where the emulator would stop.
 - `learn` exits with 0 even if some opcodes are ambiguous or unexplained. If the processor quits,
   stalls, answers nonsense or gives more answers than steps, nothing is published. Its program is
-  killed when `learn` ends.
+  killed when `learn` ends, along with all that it started. They run in a process group of their own,
+  so they can't ask a question at the terminal.
 - An answer of over 1,048,576 bytes is nonsense. One that lists every address once is half of that.
 - `learn` replaces table.json and then manual.md. Each is saved whole, but a run that's killed
   between the two leaves the new table beside the old manual.

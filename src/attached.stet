@@ -11,7 +11,7 @@ import ./protocol
 const most_answer_bytes = 1 << 20  // It's about twice an answer that lists all of memory.
 const most_bytes_quoted = 200
 
-// Dropping it ends the program.
+// Dropping it ends the program, and whatever that started.
 pub type Attached {
   child: exec.Child,
   input: net.ConnId,
@@ -26,6 +26,7 @@ pub fn Attached.start(program: Setting, timeout: Duration) -> Attached {
     input: :pipe,
     output: :pipe,
     error: :inherit,
+    group: :tree(0s),
     input_permit: exec.any_input(),
   }
 
