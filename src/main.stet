@@ -11,6 +11,7 @@ import ./learner
 import ./machine { State, memory_size }
 import ./manual
 import ./processor { Broken, Processor }
+import ./publish
 import ./trial
 import ./wren { Wren }
 
@@ -46,21 +47,21 @@ claim before manual.write(studies, tried) {
 claim before learner.watch_step(_, _) { Table.text never called and manual.write never called }
 
 // Nothing is saved until the test programs have run, or if the processor ever failed.
-claim before io.save(_, _) {
+claim before publish.save(_, _, _) {
   trial.try_programs returned _ and learner.watch_step never failed and processor.finish returned _
 }
 
 // The check that ends the session covers every step.
 claim before learner.watch_step(_, _) { processor.finish never called }
 
-// Nothing else is saved.
-claim before io.save(_, contents) {
-  (any Table.text(_) returned text { text.bytes == contents })
-    or any manual.write(_, _) returned text { text.bytes == contents }
+// Nothing else is saved, and neither is given in the other's place.
+claim before publish.save(_, table_text, manual_text) {
+  (any Table.text(_) returned text { text == table_text })
+    and any manual.write(_, _) returned text { text == manual_text }
 }
 
 // Starting the processor's program counts as a use of files.
-claim never uses files except [io.read, io.make_folders, io.save, Attached.start]
+claim never uses files except [io.read, io.make_folders, publish.save, Attached.start]
 
 // Works out what an unknown processor's opcodes do, and writes its manual and its emulator.
 type Action =
@@ -116,8 +117,7 @@ fn study_and_publish(folder: Path, options: Learn) {
   var studies = learner.study_all(options.experiments, options.seed)
   tried = trial.try_programs(edit studies, options.programs, options.seed)
   processor.finish()
-  io.save("{folder}/table.json", trial.table_of(studies).text())
-  io.save("{folder}/manual.md", manual.write(studies, tried))
+  publish.save(folder, trial.table_of(studies).text(), manual.write(studies, tried))
   Console.print(manual.summary(studies, tried))
 }
 
