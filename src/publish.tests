@@ -1,6 +1,5 @@
 import system { FakeDisk }
-
-with Fs, Disk, FileInfo, FileControl = FakeDisk.new()
+import server/scenarios { check_concurrent }
 
 fn contents(name: Str) -> Text? {
   io.read_text("out/{name}") catch io.Error { reason: :missing, .. } { return none }
@@ -11,10 +10,70 @@ fn save_old_pair() {
   save("out", "old table", "old manual")
 }
 
-test "a disk with room for only the table leaves both old files" {
+fn expect_pair(age: Str) {
+  expect contents("table.json") == "{age} table" and contents("manual.md") == "{age} manual"
+  expect io.list_names("out") == ["manual.md", "table.json"]
+}
+
+test "a disk with room for only the table leaves both old files"
+    with Fs, Disk, FileInfo, FileControl = FakeDisk.new() {
   save_old_pair()
   Fs.free_bytes = 50_000
   expect save("out", "new table", "m".repeat(100_000)) fails io.Error { reason: :full, .. }
-  expect contents("table.json") == "old table" and contents("manual.md") == "old manual"
-  expect io.list_names("out") == ["manual.md", "table.json"]
+  expect_pair("old")
+}
+
+test "a folder at one name leaves the other file alone"
+    with Fs, Disk, FileInfo, FileControl = FakeDisk.new() {
+  (blocked, other) = each(("table.json", "manual.md"), ("manual.md", "table.json"))
+  io.make_folders("out/{blocked}")
+  io.save("out/{other}", "old")
+  expect save("out", "new table", "new manual") fails io.Error { reason: :is_folder, .. }
+  expect contents(other) == "old" and io.list_names("out") == ["manual.md", "table.json"]
+}
+
+const most_changes = 40  // A save makes fewer, as the test checks.
+
+test "whatever stops a save, there's a table, and no manual but its own"
+    with Fs, Disk, FileInfo, FileControl = FakeDisk.new() {
+  save_old_pair()
+  (loses_power, passing) = (each(true, false), each(0..=most_changes))
+  if loses_power { Disk.power_loss_after = passing } else { Fs.failing_changes = [passing] }
+  is_saved = {
+    save("out", "new table", "new manual")
+    true
+  } catch _ {
+    false
+  }
+
+  if loses_power { Disk.restart(each(0..10)) }
+  Fs.failing_changes = []
+
+  table = contents("table.json")
+  expect table == "new table" or (table == "old table" and not is_saved)
+  match contents("manual.md") {
+    some(manual) => expect table == manual.replace("manual", "table")
+    none => expect not is_saved
+  }
+
+  if passing == most_changes { expect is_saved }
+
+  // The next run clears away whatever this one left.
+  save("out", "next table", "next manual")
+  expect_pair("next")
+}
+
+fn save_as_argument() -> u8 {
+  [folder, age] = Env.args() else panic("the test gives two")
+  io.make_folders("{folder}") catch e { return io.report(2, "{e}") }
+  save("{folder}", "{age} table", "{age} manual") catch e { return io.report(2, "{e}") }
+  0
+}
+
+test "two runs at once leave the files of one of them" with scenarios {
+  scenarios.run(
+    save_as_argument,
+    autostart: false,
+    () => check_concurrent("out first", "out second"),
+  )
 }
