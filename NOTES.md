@@ -16,6 +16,7 @@
 4. The learner never looks inside the processor. It loads a state, steps, and reads the result.
 5. The emulator never guesses. It stops where the table doesn't settle what happens next.
 6. The same processor, options and seed give me the same manual.
+7. A manual is never left beside the table of another run.
 
 ## Other rules
 - The flag labeled C is the one that additions and rotations take in, and the compound conditions
@@ -34,7 +35,9 @@
   killed when `learn` ends, along with all that it started. They run in a process group of their own,
   so they can't ask a question at the terminal.
 - An answer of over 1,048,576 bytes is nonsense. One that lists every address once is half of that.
-- `learn` replaces table.json and then manual.md. Each is saved whole, but a run that's killed
-  between the two leaves the new table beside the old manual.
+- `learn` writes both new files in full before it replaces either, so a full disk leaves the old
+  pair. A run that's killed, or whose disk fails, as it replaces them may leave a table with no manual,
+  and hidden drafts that the next run removes. Runs that share a folder take turns to save.
+- A link at table.json or manual.md is replaced, and not followed. One that leaves the folder is refused.
 - `run` starts with every register, flag and byte zero, apart from the program and PC. It has halted
   when a step changes no register or flag and writes nothing, so a jump to itself counts.
