@@ -51,6 +51,12 @@ test "a page counts the survivors that it leaves out" {
   expect text.contains("- The emulator wasn't tested on any program.")
 }
 
+test "a page that leaves out one survivor says so in the singular" {
+  survivors =
+    vocabulary.families[..most_families_shown + 1].map(family => Family.of(family.first_member()))
+  expect alternatives(survivors).ends_with("\nThe other one is in the emulator's table.\n")
+}
+
 test "the evidence shows what changed" {
   before = machine.State {
     registers: machine.Registers {},
