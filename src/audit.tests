@@ -105,6 +105,8 @@ fn expect_verdict_stated(page: Page, verdict: Verdict) {
   shown = page.descriptions.sum(group => product(group.flag_effects.map(all => all.size)))
   if shown == count {
     expect not page.text.contains("The other ")
+  } else if shown == count - 1 {
+    expect page.text.contains("The other one is in the emulator's table.")
   } else {
     expect page.text.contains(
       "The other {(count - shown).with_commas()} are in the emulator's table."

@@ -106,7 +106,8 @@ fn alternatives(survivors: Survivors) -> Text {
   for family in survivors.first_items(most_families_shown) { text.add("\n{description(family)}") }
   left_out = survivors[min(most_families_shown, survivors.size)..].sum(family => family.size())
   if left_out > 0 {
-    text.add("\nThe other {left_out.with_commas()} are in the emulator's table.\n")
+    others: Text = if left_out == 1 { "one is" } else { "{left_out.with_commas()} are" }
+    text.add("\nThe other {others} in the emulator's table.\n")
   }
 
   text
