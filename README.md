@@ -78,8 +78,8 @@ that for as long as `--timeout`, and publishes nothing if an answer is left over
   loaded or that the earlier answers led to. An opcode's count of observations is the number recorded.
 - Nothing is saved before the test programs have run, or if the processor failed to answer a step.
 - The emulator predicts a step just when every survivor in its table would do the same thing, and
-  never at an unexplained opcode. A run applies only such steps, each with exactly its predicted
-  effect, and says that it stopped at an ambiguous or unexplained opcode only if it did.
+  never at an unexplained opcode. A run ends in just the state that its count of such steps leads to,
+  and the reason that it gives for stopping is true.
 - Predicting a step and reading a processor's answer can't crash.
 
 The compiler also checks that only main can name the built-in processor, and that the learner reaches
@@ -100,8 +100,8 @@ into text.
   of every step (src/audit.tests): the words, counts, evidence, opcode map, summary and withdrawals.
 - That no candidate is counted twice, and that those left out as synonyms are still described.
 - That the experiments get down to one survivor, or to several that behave alike.
-- That the emulator runs whole programs correctly, and knows when they've halted. It's compared with
-  the Wren and the Heron, which have only some of the vocabulary's forms.
+- That the emulator runs whole programs as the original does, and stops as soon as they halt. It's
+  compared with the Wren and the Heron, which have only some of the vocabulary's forms.
 - That the same seed gives the same manual, and that an attached program is driven as described above.
 
 ## What's checked as it runs

@@ -76,15 +76,32 @@ pub inline fn apply(effect: Effect, edit state: State) -> Bool {
 pub type Stop = halted | out_of_steps | unexplained | ambiguous
 pub data Run { steps: Int, stop: Stop }
 
+// Where this many predicted steps lead, or none if one of them isn't settled.
+spec fn Table.state_after(self, start: State, steps: Int) -> State? {
+  if steps <= 0 { return start }
+  var state = try @state_after(start, steps - 1)
+  _ = apply(try @predict(state), edit state)
+  state
+}
+
 pub fn Table.run(self, edit state: State, max_steps: Int) -> Run {
   // Each step is the one that the table settles, and it stops at the first that isn't settled.
   claim before apply(effect, current) { @predict(current) == effect }
+
+  // Nothing else changes the state, and the count is of those steps.
+  claim @state_after(old state, result.steps) == state
+
+  // The reason that it gives for stopping is true.
+  claim if result.stop is :out_of_steps { result.steps == max_steps }
+  claim if result.stop is :halted { @predict(state) == Effect { registers: state.registers } }
   claim if result.stop is :unexplained { @opcodes[state.opcode()] is :unexplained }
   claim if result.stop is :ambiguous {
     @opcodes[state.opcode()] is :ambiguous(_) and @predict(state) is none
   }
 
   for steps in 0..max_steps {
+    invariant @state_after(old state, steps) == state
+
     effect = @predict(state) else return Run {
       steps,
       stop: if @opcodes[state.opcode()] is :unexplained { :unexplained } else { :ambiguous },
