@@ -7,6 +7,11 @@
 - **Are two explanations that always behave alike one survivor or two?** Two. The vocabulary leaves
   out the common synonyms, such as `ADD A, A` for `SHL A`. Where others remain, the opcode is marked
   ambiguous, since no experiment can say which the designer meant.
+- **Should the vocabulary have "higher" for a processor whose C means no borrow?** It has that sense
+  of borrow in subtractions, but HI is only `C = 0 and Z = 0`. A jump on `C = 1 and Z = 0` is marked
+  unexplained, as is a right shift or a plain rotation whose V follows the sign.
+- **May an attached program ask for a password at the terminal?** Not today. It runs in a process
+  group of its own, so that all that it starts can be killed with it.
 
 ## Rules that must always hold
 1. Nothing in the manual contradicts anything that the processor was seen to do, in an experiment
@@ -32,8 +37,7 @@
 - A test program runs for at most 200 steps, and ends early where the emulator would stop.
 - `learn` exits with 0 even if some opcodes are ambiguous or unexplained. If the processor quits,
   stalls, answers nonsense or gives more answers than steps, nothing is published. Its program is
-  killed when `learn` ends, along with all that it started. They run in a process group of their own,
-  so they can't ask a question at the terminal.
+  killed when `learn` ends, along with all that it started.
 - An answer of over 1,048,576 bytes is nonsense. One that lists every address once is half of that.
 - `learn` writes both new files in full before it replaces either, so a full disk leaves the old
   pair. A run that's killed, or whose disk fails, as it replaces them may leave a table with no manual,

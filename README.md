@@ -26,7 +26,8 @@ emulator. This program adds up 1 to 10, and stores the sum at 0080:
     [0080]=37
 
 `learn --help` and `run --help` list the options. The exit code is 1 if an emulated program didn't
-halt, 2 for a bad option or file, and 3 if the processor under study failed.
+halt, 2 for a bad option or file, 3 if the processor under study failed, and 101 if standard output
+couldn't be written.
 
 ## How it learns
 
@@ -48,7 +49,8 @@ step. A description that fails there is withdrawn, and the test starts again.
 | Each flag | Unchanged, cleared, set, inverted, zero, sign, parity, carry, no carry, half carry or overflow |
 
 "Explained" means that one candidate fits all that was seen. A quirk that no experiment or program
-set off can still be missed, and more of each makes that less likely.
+set off can still be missed, and more of each makes that less likely. With the default options, one
+that needs particular values in two registers at once usually is.
 
 ## Studying your own processor
 
@@ -75,12 +77,14 @@ that for as long as `--timeout`, and publishes nothing if an answer is left over
 - An opcode is ambiguous only if at least two different candidates fit.
 - To agree is to predict every register, every flag and all 65,536 bytes of memory.
 - Every answer to a step is recorded under the opcode that it executed, with the state that was
-  loaded or that the earlier answers led to. An opcode's count of observations is the number recorded.
-- Nothing is saved before the test programs have run, or if the processor failed to answer a step.
+  loaded or that the earlier answers led to. Only writes that change nothing are left out. An opcode's
+  count of observations is the number recorded.
+- Nothing is saved until the last step has been taken and the session has ended well, or if the
+  processor failed to answer a step.
 - The emulator predicts a step just when every survivor in its table would do the same thing, and
   never at an unexplained opcode. A run ends in just the state that its count of such steps leads to,
   and the reason that it gives for stopping is true.
-- Predicting a step and reading a processor's answer can't crash.
+- Predicting a step and parsing a processor's answer can't crash.
 
 The compiler also checks that only main can name the built-in processor, and that the learner reaches
 nothing but two operations, load and step. It has no files, no clock and no randomness but the seed.
@@ -102,9 +106,14 @@ into text.
 - That the experiments get down to one survivor, or to several that behave alike.
 - That the emulator runs whole programs as the original does, and stops as soon as they halt. It's
   compared with the Wren and the Heron, which have only some of the vocabulary's forms.
-- That the same seed gives the same manual, and that an attached program is driven as described above.
+- That the test programs are really run, as many as the summary says.
+- That a manual is never left beside another run's table, whether the disk fails, the power is cut or
+  two runs save at once.
+- That the same seed gives the same manual, and that an attached program is driven as described above,
+  is refused if it answers too often, and is killed afterward.
 
 ## What's checked as it runs
 
-`run` refuses a table unless it has 256 opcodes, each well formed. It can't tell whether a table that
-was edited by hand is still true of the processor.
+`run` refuses a table unless it has 256 opcodes, with known names and numbers that are in range. It
+can't tell whether a table that was edited by hand is still true of the processor, and it takes such an
+entry at its word: a length may be too short for the operands, and flags with no rules are unchanged.
