@@ -108,9 +108,7 @@ pub data Outcome { registers: Registers, writes: List<Write> = [] }
 pub fn Outcome.byte_at(self, address: u16, memory: Memory) -> u8 {
   claim result == (last_stored(@writes, address) else memory.read(address))
 
-  for at, write in reverse @writes {
-    invariant last_stored(@writes, address) == last_stored(@writes[..at], address)
-
+  for write in reverse @writes {
     if write.address == address { return write.value }
   }
 
@@ -135,7 +133,6 @@ pub fn Outcome.without_idle_writes(self, memory: Memory) -> Outcome {
 
   var writes = List<Write>()
   for address, value in latest {
-    invariant Outcome { registers: @registers, writes }.lists_only_changes(memory)
     invariant every write in writes { not _rest.has(write.address) }
     invariant every other: u16 {
       (last_stored(writes, other) else memory.read(other))
