@@ -1,17 +1,12 @@
 # Notes
 
 ## Open questions
-- **Which processor?** SPEC.md names none. One is built in, and any other can be attached as a
-  program that single-steps it. Either way the learner is told only what a front panel shows: the
-  bytes A, B, X and Y, the words SP and PC, the flags Z, N, C and V, and 64 KB of memory.
-- **Are two explanations that always behave alike one survivor or two?** Two. The vocabulary leaves
-  out the common synonyms, such as `ADD A, A` for `SHL A`. Where others remain, the opcode is marked
-  ambiguous, since no experiment can say which the designer meant.
-- **Should the vocabulary have "higher" for a processor whose C means no borrow?** It has that sense
-  of borrow in subtractions, but HI is only `C = 0 and Z = 0`. A jump on `C = 1 and Z = 0` is marked
-  unexplained, as is a right shift or a plain rotation whose V follows the sign.
-- **May an attached program ask for a password at the terminal?** Not today. It runs in a process
-  group of its own, so that all that it starts can be killed with it.
+- **Which synonym is kept where the ticket's order of preference doesn't say?** A bit test whose flags
+  only copy bit 6 or 7 of memory is `BIT A`, whichever register or constant it ignores (`TST`, if it's
+  just bit 7). A plain left rotation's flag is "bit 7 changed", and not "differs from carry". A test for
+  equality with a byte at a pointer, or at a pair plus a byte, names the register first. `RCR`'s flag C
+  is "unchanged", and not "bit 7 of result", wherever the candidate has one of the newer habits.
+- **Is `SWAP` a rotation?** Not here. It has no carry, so its flags can't say that bit 7 changed.
 
 ## Rules that must always hold
 1. Nothing in the manual contradicts anything that the processor was seen to do, in an experiment
@@ -22,8 +17,29 @@
 5. The emulator never guesses. It stops where the table doesn't settle what happens next.
 6. The same processor, options and seed give me the same manual.
 7. A manual is never left beside the table of another run.
+8. A larger vocabulary never costs me an answer. With the default options, an opcode that really does
+   what its page said before keeps that description, and doesn't become ambiguous.
+9. Every page, read by the legend alone, agrees with every observation of its opcode, also where a
+   pointer, a word or the stack wraps or overlaps the instruction.
+10. A table that was saved before the vocabulary grew still runs, with the same answers.
 
 ## Other rules
+- Survivors that always behave alike make an opcode ambiguous, so an addition to the vocabulary brings
+  no synonyms. Of two, it keeps the older description, else the shorter instruction, else the pair in
+  alphabetical order: XY high byte first, rather than YX low byte first. YX stays where a flag copies
+  its bit 15. The synonyms from before, such as `CMP A, B` and `CMP B, A` for Z alone, remain.
+- A pointer is held in the zero page, so the one at 00ff has its second byte at 0000. A word that's
+  loaded or stored has its second byte at the next address, so the one at 00ff goes on to 0100. Its
+  address is found before anything changes, and its byte order needn't be that of its address.
+- A flag that follows a word goes by the word that's written: SP + 1, and not SP, if that's copied.
+- A stack at 0100 to 01ff goes by SP's low byte, which wraps, and leaves the high byte alone.
+- "C = 1 and Z = 0" is written HIC, and its opposite LSC.
+- On an explained page, a row's "Before" also lists each byte that the description reads as data, once,
+  even if it lies within the instruction. A byte that's only written, or that an untaken jump or return
+  would have read, isn't listed.
+- Studying the Wren takes under two seconds.
+- An attached program can't ask for a password at the terminal, since it runs in a process group of
+  its own.
 - The flag labeled C is the one that additions and rotations take in, and the compound conditions
   go by the flags' labels. What sets each flag is learned.
 - An instruction that never uses the next one's address, such as a return, is given the shortest
