@@ -95,6 +95,81 @@ test "a damaged table is refused" with scenarios {
   })
 }
 
+// These are written as they were before the vocabulary had pointers, words and one-page stacks.
+fn old_table(entries: [(Int, Str, Int, Str)]) -> Text {
+  var opcodes: List<Text> = List.filled(256, `"unexplained"`)
+  for (opcode, behavior, length, rules) in entries {
+    form = `{"behavior":` + behavior + `,"length":` + "{length}}"
+    opcodes[opcode] = `{"explained":{"form":` + form + `,"flag_rules":` + rules + "}}"
+  }
+
+  `{"opcodes":[` + opcodes.join(",\n") + "]}"
+}
+
+test "a table from before the vocabulary grew still runs" with scenarios {
+  kept = `["unchanged","unchanged","unchanged","unchanged"]`
+  tested = `["zero","negative","unchanged","unchanged"]`
+  table = old_table([
+    (0x01, `"halt"`, 1, kept),
+    (0x06, `{"come_back":["always","full","low_first"]}`, 1, kept),
+    (0x09, `{"call":["always",{"absolute":"low_first"},"full","low_first"]}`, 3, kept),
+    (0x0c, `{"load_sp":"low_first"}`, 3, kept),
+    (0x0e, `{"decrement_pair":{"high":"x","low":"y"}}`, 1, kept),
+    (0x30, `{"push":["a","full"]}`, 1, kept),
+    (0x35, `{"pop":["b","full"]}`, 1, kept),
+    (0x40, `{"binary":["move",{"register":"a"},"first_byte"]}`, 2, tested),
+    (0x42, `{"binary":["move",{"register":"x"},"first_byte"]}`, 2, tested),
+    (0x43, `{"binary":["move",{"register":"y"},"first_byte"]}`, 2, tested),
+    (0x64, `{"binary":["move",{"memory":{"zero_page":null}},{"place":{"register":"a"}}]}`, 2, kept),
+    (
+      0x70,
+      `{"binary":["move",{"memory":{"absolute":["low_first","x"]}},{"place":{"register":"a"}}]}`,
+      3,
+      kept,
+    ),
+    (
+      0x7a,
+      `{"binary":["move",{"memory":{"pair":{"high":"x","low":"y"}}},{"place":{"register":"x"}}]}`,
+      1,
+      kept,
+    ),
+  ])
+
+  program: List<u8> = [
+    0x0c, 0x00, 0x10, 0x40, 0x21, 0x42, 0x03, 0x70, 0x00, 0x40, 0x09, 0x0f, 0x00, 0x01, 0x00, 0x30,
+    0x35, 0x0e, 0x06,
+  ]
+
+  with_tool(() => {
+    write_file("old.json", table)
+    write_file("old.bin", program)
+    expect run_command("run old.json old.bin") == CommandResult {
+      stdout: "Halted after 10 steps\nA=21 B=21 X=02 Y=ff SP=1000 PC=000d flags=----\n[0ffd]=21\n[0ffe]=0d\n[4003]=21\n",
+    }
+  })
+}
+
+// `learn` never gave these operations these rules, but a hand could have.
+test "an old flag rule means what it did, even where a new one might be meant" with scenarios {
+  rules = `["zero","negative","no_carry","overflow"]`
+  (behavior, ending) = each(
+    (`{"decrement_pair":{"high":"x","low":"y"}}`, "A=7f B=00 X=ff Y=ff SP=0000 PC=0005 flags=Z-C-"),
+    (`{"load_sp":"low_first"}`, "A=7f B=00 X=00 Y=00 SP=8001 PC=0005 flags=Z-C-"),
+    (
+      `{"unary":["rotate_left",{"register":"a"}]}`,
+      "A=fe B=00 X=00 Y=00 SP=0000 PC=0005 flags=-NC-",
+    ),
+  )
+
+  load = `{"binary":["move",{"register":"a"},"first_byte"]}`
+  with_tool(() => {
+    write_file("table", old_table([(0, load, 2, rules), (1, behavior, 3, rules)]))
+    write_file("program", [u8(0), 0x7f, 1, 1, 0x80])
+    expect run_command("run table program --steps 2").stdout
+      == "Still running after 2 steps\n{ending}\n"
+  })
+}
+
 // Learns the Wren on a bench, and holds both files against the bench's record. Returns the manual.
 fn audited_manual(fault: Fault, options: Learn) -> Text {
   var bench = Bench { fault }

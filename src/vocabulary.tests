@@ -1,7 +1,8 @@
+import arrays
 import random
 import ./arithmetic { Calculation, FlagRule, rules_that_set }
 import ./instruction { Effect }
-import ./machine { Memory, Registers, State }
+import ./machine { Memory, Registers, State, word }
 
 test "no candidate is in two families" {
   var by_form = Map<Form, List<Family>>()
@@ -67,4 +68,148 @@ test "a binary operation offers each distinct flag rule once" {
 
 test "the vocabulary's size" {
   expect (families.size, families.sum(family => family.size())) == (17_919, 90_616_410)
+}
+
+// The first vocabulary is the one from before pointers, words and one-page stacks.
+const first_rules = RuleSet.of(FlagRule.all[..=Int(FlagRule.overflow)])
+
+fn was_first_place(place: Place) -> Bool {
+  place is :register(_)
+    | :field(_)
+    | :memory(:absolute(_, _) | :zero_page(_) | :pair(_) | :stack_offset)
+}
+
+fn was_first_target(target: Target) -> Bool {
+  target is :absolute(_) | :indirect(_) | :pair(_) | :relative_to_next | :relative_to_opcode
+}
+
+fn was_first_condition(condition: Condition) -> Bool {
+  condition is :always
+    | :flag(_, _)
+    | :less
+    | :not_less
+    | :greater
+    | :not_greater
+    | :higher
+    | :not_higher
+}
+
+fn was_first(behavior: Behavior) -> Bool {
+  match behavior {
+    :nothing | :halt | :increment_pair(_) | :decrement_pair(_) | :load_sp(_) => true
+    :binary(_, to, :place(from)) | :exchange(to, from) =>
+      was_first_place(to) and was_first_place(from)
+    :binary(_, place, _) | :unary(_, place) => was_first_place(place)
+    :push(_, stack) | :pop(_, stack) => stack is :full | :empty
+    :jump(condition, target) => was_first_condition(condition) and was_first_target(target)
+    :count_down(_, target) => was_first_target(target)
+    :call(condition, target, stack, _) =>
+      was_first_condition(condition) and was_first_target(target) and stack is :full | :empty
+    :come_back(condition, stack, _) => was_first_condition(condition) and stack is :full | :empty
+  }
+}
+
+fn first_families() -> List<Family> {
+  families.filter_map(family => {
+    rule_sets = arrays.map(family.rule_sets, set => RuleSet { bits: set.bits & first_rules.bits })
+    if not was_first(family.form.behavior) or rule_sets.any(set => set.is_empty()) { return none }
+    Family { form: family.form, rule_sets }
+  })
+}
+
+test "the first vocabulary is all still there" {
+  expect first_families().sum(family => family.size()) == 90_616_410
+}
+
+// For each flag, a digest of what it does over some states, for each different thing that it may
+// do.
+type Traces = [List<u64>; 4]
+
+fn traces_of(family: Family, states: [State], calculations: [Calculation]) -> Traces {
+  var traces: Traces = [[], [], [], []]
+  for flag, set in family.rule_sets {
+    settings = List.filled_by(
+      states.size,
+      i => rules_that_set(states[i].registers.flags[flag], calculations[i]),
+    )
+    for rule in set.rules() {
+      var digest: u64 = 0
+      for setting in settings {
+        digest = digest *% 0x9e37_79b9_7f4a_7c15 +% if setting.has(rule) { 1 } else { 0 }
+      }
+
+      traces[flag].push_unique(digest)
+    }
+  }
+
+  traces
+}
+
+// How many different things the group's members do to this flag and the later ones.
+fn count_behaviors(all: [Traces], group: [Size], flag: Size) -> Int {
+  if flag == 4 { return 1 }
+  if group is [only] {
+    return all[only][flag].size * count_behaviors(all, group, flag + 1)
+  }
+
+  var by_trace = Map<u64, List<Size>>()
+  for at in group {
+    for trace in all[at][flag] { by_trace.get_or_insert(trace, []).push(at) }
+  }
+
+  by_trace.values().sum(alike => count_behaviors(all, alike, flag + 1))
+}
+
+// How many candidates do just what another does, in all of these states.
+fn count_synonyms(candidates: [Family], states: [State]) -> Int {
+  var all = List<Traces>(), by_effect = Map<u64, List<Size>>()
+  for at, family in candidates {
+    performed = states.map(state => family.form.perform(state))
+    all.push(traces_of(family, states, performed.map(pair => pair.1)))
+    by_effect.get_or_insert(digest_of(performed.map(pair => pair.0)), []).push(at)
+  }
+
+  candidates.sum(family => family.size())
+    - by_effect.values().sum(group => count_behaviors(all, group, 0))
+}
+
+fn digest_of(effects: [Effect]) -> u64 {
+  var digest: u64 = 0
+  for effect in effects {
+    Registers { general, sp, pc, .. } = effect.registers
+    writes = arrays.map([effect.first_write, effect.second_write], write => {
+      write.map(made => (1 << 24) | (u64(made.address) << 8) | u64(made.value)) else 0
+    })
+
+    for part in [
+      u64(general.be32(0) else panic("there are four")),
+      u64(sp),
+      u64(pc),
+      writes[0],
+      writes[1],
+    ] {
+      digest = (digest ^ part).rotate_left(23) *% 0x9e37_79b9_7f4a_7c15
+    }
+  }
+
+  digest
+}
+
+// Most of its bytes are at an edge, so that words are often zero and operands are often equal.
+fn edgy_state(edit rng: random.Rng) -> State {
+  edges: [u8; 8] = [0, 0, 0, 1, 0x7f, 0x80, 0xff, 0xff]
+  bytes =
+    List.filled_by(69, _ => if rng.chance(0.8) { edges[rng.below(8)] } else { u8.wrap(rng.next()) })
+  var registers = Registers { sp: word(bytes[4], bytes[5]), pc: word(bytes[6], bytes[7]) }
+  registers.general.copy_from(bytes[..4])
+  for edit flag in registers.flags { flag = rng.chance(0.5) }
+  State { registers, memory: Memory { pattern: bytes[8..] } }
+}
+
+// Every candidate is counted, so none that's been added behaves like any other, new or old.
+test "the additions bring no synonyms" {
+  set_time_limit(120s)
+  var rng = random.new(1)
+  states = List.filled_by(400, _ => edgy_state(edit rng))
+  expect count_synonyms(families, states) == count_synonyms(first_families(), states)
 }
