@@ -30,6 +30,7 @@ pub type Target =
   | pair(Pair)
   | relative_to_next
   | relative_to_opcode
+  | indirect_in_page(ByteOrder)  // The second byte's address wraps within the first one's page.
 
 pub type Condition =
   | always
@@ -40,6 +41,8 @@ pub type Condition =
   | not_greater
   | higher
   | not_higher
+  | higher_with_carry  // These two suit a processor whose C means no borrow.
+  | not_higher_with_carry
 
 // The stack grows downward. SP points either at the last byte pushed or at the free one below it.
 pub type Stack = full | empty
@@ -142,6 +145,16 @@ inline fn ByteOrder.split(self, value: u16) -> (u8, u8) {
 
 inline fn ByteOrder.operand(self, state: State) -> u16 { @join(state.code(1), state.code(2)) }
 
+// The addresses of a word's first and second bytes.
+type Span = [u16; 2]
+
+inline fn span(first: u16) -> Span { [first, first +% 1] }
+inline fn span_in_page(first: u16) -> Span { [first, word(high_byte(first), low_byte(first) +% 1)] }
+
+inline fn ByteOrder.read(self, memory: Memory, at: Span) -> u16 {
+  @join(memory.read(at[0]), memory.read(at[1]))
+}
+
 inline fn Pair.read(self, registers: Registers) -> u16 {
   word(registers.get(@high), registers.get(@low))
 }
@@ -180,10 +193,8 @@ inline fn Source.read(self, state: State) -> u8 {
 fn Target.resolve(self, state: State, next: u16) -> u16 {
   match self {
     :absolute(order) => order.operand(state)
-    :indirect(order) => {
-      pointer = order.operand(state)
-      order.join(state.memory.read(pointer), state.memory.read(pointer +% 1))
-    }
+    :indirect(order) => order.read(state.memory, span(order.operand(state)))
+    :indirect_in_page(order) => order.read(state.memory, span_in_page(order.operand(state)))
     :pair(pair) => pair.read(state.registers)
     :relative_to_next => next +% u16.wrap(i8.wrap(state.code(1)))
     :relative_to_opcode => state.registers.pc +% u16.wrap(i8.wrap(state.code(1)))
@@ -201,6 +212,8 @@ inline fn Condition.holds(self, registers: Registers) -> Bool {
     :not_greater => is_less or registers.flag(:z)
     :higher => not (registers.flag(:c) or registers.flag(:z))
     :not_higher => registers.flag(:c) or registers.flag(:z)
+    :higher_with_carry => registers.flag(:c) and not registers.flag(:z)
+    :not_higher_with_carry => not registers.flag(:c) or registers.flag(:z)
   }
 }
 

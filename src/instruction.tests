@@ -42,6 +42,22 @@ test "jumps" {
   expect effect_of(:count_down(:b, :pair(xy)), 1, [0]).registers.pc == 1
 }
 
+test "an indirect target's second byte is in the next page, or wraps within its own" {
+  var state = State.with_program([0, 0xff, 0x12], 0) else panic("it fits")
+  for (address, value) in [(0x12ff, 0x34), (0x1300, 0x56), (0x1200, 0x78)] {
+    state.memory.write(u16(address), u8(value))
+  }
+
+  expect Target.indirect(:low_first).resolve(state, 3) == 0x5634
+  expect Target.indirect_in_page(:low_first).resolve(state, 3) == 0x7834
+}
+
+test "higher, where C means no borrow" (registers: Registers) {
+  is_higher = registers.flag_letters().bytes is ['-', _, 'C', _]
+  expect Condition.higher_with_carry.holds(registers) == is_higher
+  expect Condition.not_higher_with_carry.holds(registers) != is_higher
+}
+
 test "a return undoes a call" (state: State, stack: Stack, order: ByteOrder) {
   (called, _) = Form { behavior: :call(:always, :pair(xy), stack, order), length: 1 }.perform(state)
   var inside = State { registers: called.registers, memory: state.memory }

@@ -96,12 +96,16 @@ test "the Wren" with Processor = Wren.new() {
   verdicts = study_all(200, 1).map(study => study.verdict())
   opcodes = List.filled_by(opcode_count, opcode => opcode)
 
-  // Decimal conversion, the faulty indirect jump, multiplying, and storing into an operand.
+  // Decimal conversion, multiplying, and storing into an operand.
   expect opcodes.filter(opcode => verdicts[opcode] is :unexplained)
-    == [0x07, 0x0b, 0x0f, 0x60, 0x61, 0x62, 0x63]
+    == [0x07, 0x0f, 0x60, 0x61, 0x62, 0x63]
 
   // A - A - C leaves the carry as it was, and A == B can be found from either side.
   expect opcodes.filter(opcode => verdicts[opcode] is :ambiguous(_)) == [0x98, 0xff]
+  expect verdicts[0x0b] == :explained(Instruction {
+    form: Form { behavior: :jump(:always, :indirect_in_page(:low_first)), length: 3 },
+  })
+
   expect verdicts[0x3e] == :explained(Instruction {
     form: Form { behavior: :binary(:compare, :field(2), :second_byte), length: 3 },
     flag_rules: [:zero, :negative, :carry, :overflow],

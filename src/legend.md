@@ -16,6 +16,10 @@ and addresses at 16.
 
 An operation's steps happen in order, and an `if` covers the rest of its line. The instruction's own
 bytes are read before anything changes. Both sides of `↔` are found before either changes.
+"As it was" and "the word that was at" also mean before anything changes.
+
+A word in memory has its second byte at the next address. But "wrapping within its page" keeps the
+address's high byte, so that the word at 12ff has its second byte at 1200.
 
 The result is the byte that the operation works out. A flag that's described by a test, such as
 "result is zero", is set if that's true and cleared if it isn't. A subtraction's carry is its

@@ -16,7 +16,7 @@ test "learn writes a manual and a table" with scenarios {
     result = run_command("learn out {quick}")
     expect result.exit_code == 0 and result.stderr == ""
     expect result.stdout.contains(
-      "- Explained: 247\n- Ambiguous: 2 (98 ff)\n- Unexplained: 7 (07 0b 0f 60 61 62 63)\n"
+      "- Explained: 248\n- Ambiguous: 2 (98 ff)\n- Unexplained: 6 (07 0f 60 61 62 63)\n"
     )
     expect read_file("out/manual.md") is some(text) and text.contains(result.stdout)
     table = json.decode<Table>(read_file("out/table.json") else panic("it was saved"))

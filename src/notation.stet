@@ -120,7 +120,7 @@ fn place_bytes(places: [Place]) -> List<Text> {
 
 fn target_bytes(target: Target) -> List<Text> {
   match target {
-    :absolute(order) | :indirect(order) => word_bytes(order)
+    :absolute(order) | :indirect(order) | :indirect_in_page(order) => word_bytes(order)
     :pair(_) => []
     :relative_to_next | :relative_to_opcode => ["d"]
   }
@@ -165,7 +165,7 @@ fn source_name(source: Source) -> Text {
 fn target_name(target: Target) -> Text {
   match target {
     :absolute(_) => "nn"
-    :indirect(_) => "[nn]"
+    :indirect(_) | :indirect_in_page(_) => "[nn]"
     :pair(pair) => pair_name(pair)
     :relative_to_next => "next+d"
     :relative_to_opcode => "here+d"
@@ -173,8 +173,11 @@ fn target_name(target: Target) -> Text {
 }
 
 fn jumping(target: Target) -> Text {
-  :indirect(order) = target else return "PC ← {target_name(target)}"
-  "PC ← the word that was at nn, {halves(order).0} byte first"
+  match target {
+    :indirect(order) => "PC ← the word that was at nn, {halves(order).0} byte first"
+    :indirect_in_page(order) => "{jumping(:indirect(order))}, wrapping within its page"
+    else => "PC ← {target_name(target)}"
+  }
 }
 
 fn pushing(stack: Stack, value: Str) -> Text {
@@ -197,6 +200,8 @@ fn condition_words(condition: Condition) -> (Text, Text)? {
     :not_greater => ("LE", "Z = 1 or N ≠ V")
     :higher => ("HI", "C = 0 and Z = 0")
     :not_higher => ("LS", "C = 1 or Z = 1")
+    :higher_with_carry => ("HIC", "C = 1 and Z = 0")
+    :not_higher_with_carry => ("LSC", "C = 0 or Z = 1")
   }
 }
 

@@ -84,21 +84,23 @@ table usual_meaning(mnemonic: Str) -> Str {
 }
 
 table usual_condition(suffix: Str) -> Str {
-  "Z"  => "Z = 1"
-  "NZ" => "Z = 0"
-  "N"  => "N = 1"
-  "NN" => "N = 0"
-  "C"  => "C = 1"
-  "NC" => "C = 0"
-  "V"  => "V = 1"
-  "NV" => "V = 0"
-  "LT" => "N ≠ V"
-  "GE" => "N = V"
-  "GT" => "Z = 0 and N = V"
-  "LE" => "Z = 1 or N ≠ V"
-  "HI" => "C = 0 and Z = 0"
-  "LS" => "C = 1 or Z = 1"
-  else => "an unknown condition"
+  "Z"   => "Z = 1"
+  "NZ"  => "Z = 0"
+  "N"   => "N = 1"
+  "NN"  => "N = 0"
+  "C"   => "C = 1"
+  "NC"  => "C = 0"
+  "V"   => "V = 1"
+  "NV"  => "V = 0"
+  "LT"  => "N ≠ V"
+  "GE"  => "N = V"
+  "GT"  => "Z = 0 and N = V"
+  "LE"  => "Z = 1 or N ≠ V"
+  "HI"  => "C = 0 and Z = 0"
+  "LS"  => "C = 1 or Z = 1"
+  "HIC" => "C = 1 and Z = 0"
+  "LSC" => "C = 0 or Z = 1"
+  else  => "an unknown condition"
 }
 
 fn matches(text: Str, pattern: Str) -> Bool {

@@ -19,6 +19,9 @@ pub const conventions: List<Text> = [
   "An operation's steps happen in order, and an `if` covers the rest of its line.",
   "The instruction's own bytes are read before anything changes.",
   "Both sides of `↔` are found before either changes.",
+  `"As it was" and "the word that was at" also mean before anything changes.`,
+  "A word in memory has its second byte at the next address.",
+  `"wrapping within its page" keeps the address's high byte`,
   "The result is the byte that the operation works out.",
   "is set if that's true and cleared if it isn't.",
   "A subtraction's carry is its borrow, and a shift's or a rotation's is the bit that left the end.",
@@ -237,16 +240,26 @@ fn Paper.term(self, text: Str) -> Int {
     return Paper { before: @before, registers: @before.registers }.term(name)
   }
 
+  if text.strip_prefix("the word that was at nn, ") is some(how) {
+    (first, wrapping) = (@term("nn"), how.strip_suffix(", wrapping within its page"))
+    second = if wrapping is none { first + 1 } else { first / 256 * 256 + (first + 1) % 256 }
+    return joined(@byte_before(first), @byte_before(second), wrapping else how)
+  }
+
   match text {
     "SP" => Int(@registers.sp)
     "(1-C)" => 1 - @term("C")
     "low byte of next" => @term("next") % 256
     "high byte of next" => @term("next") / 256
-    "the word that was at nn, low byte first" =>
-      @byte_before(@term("nn")) + 256 * @byte_before(@term("nn") + 1)
-    "the word that was at nn, high byte first" =>
-      256 * @byte_before(@term("nn")) + @byte_before(@term("nn") + 1)
     else => @read(@locate(text))
+  }
+}
+
+fn joined(first: Int, second: Int, order: Str) -> Int {
+  match order {
+    "low byte first" => first + 256 * second
+    "high byte first" => 256 * first + second
+    else => panic("what is {order}?")
   }
 }
 

@@ -5,7 +5,7 @@ test "the emulator matches the Wren on every opcode that it can run" with Proces
   var studies = learner.study_all(200, 1)
   before = studies.sum(study => study.observation_count)
   trial = try_programs(edit studies, 300, 1)
-  expect trial.programs == 300 and trial.refuted.is_empty() and trial.opcodes_run.size == 249
+  expect trial.programs == 300 and trial.refuted.is_empty() and trial.opcodes_run.size == 250
   expect trial.steps > 10_000
   expect studies.sum(study => study.observation_count) == before + trial.steps
 }

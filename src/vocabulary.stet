@@ -102,7 +102,10 @@ fn places() -> List<Place> {
 
 fn targets() -> List<Target> {
   var all: List<Target> = [:relative_to_next, :relative_to_opcode]
-  for order in ByteOrder.all { all.extend([:absolute(order), :indirect(order)]) }
+  for order in ByteOrder.all {
+    all.extend([:absolute(order), :indirect(order), :indirect_in_page(order)])
+  }
+
   all + pairs().map(pair => Target.pair(pair))
 }
 
@@ -115,6 +118,8 @@ fn conditions() -> List<Condition> {
     :not_greater,
     :higher,
     :not_higher,
+    :higher_with_carry,
+    :not_higher_with_carry,
   ]
   for flag in Flag.all { all.extend([:flag(flag, true), :flag(flag, false)]) }
   all
@@ -129,7 +134,7 @@ table operand_bytes(place: Place) -> Int {
 table target_bytes(target: Target) -> Int {
   :pair(_)                                 => 0
   :relative_to_next or :relative_to_opcode => 1
-  :absolute(_) or :indirect(_)             => 2
+  :absolute(_) or :indirect(_) or :indirect_in_page(_) => 2
 }
 
 fn shortest_length(behavior: Behavior) -> Int {

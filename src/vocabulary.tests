@@ -33,7 +33,8 @@ fn any_state(edit rng: random.Rng) -> State {
 
 test "apart from comparisons, no two forms do the same thing" {
   var rng = random.new(1), seen = Set<List<Effect>>()
-  states = List.filled_by(100, _ => any_state(edit rng))
+  states =
+    List.filled_by(100, _ => any_state(edit rng)) + List.filled_by(100, _ => edgy_state(edit rng))
   for family in families {
     if only_sets_flags(family.form.behavior) { continue }
     expect seen.add(states.map(state => family.form.perform(state).0))
@@ -67,7 +68,7 @@ test "a binary operation offers each distinct flag rule once" {
 }
 
 test "the vocabulary's size" {
-  expect (families.size, families.sum(family => family.size())) == (17_919, 90_616_410)
+  expect (families.size, families.sum(family => family.size())) == (18_561, 90_797_922)
 }
 
 // The first vocabulary is the one from before pointers, words and one-page stacks.

@@ -8,8 +8,8 @@ expect_text() {
 
 for seed in 1 2 3; do
   "$PROGRAM" learn wren --seed $seed > out
-  expect_text out 'Explained: 247'
+  expect_text out 'Explained: 248'
   expect_text out 'Ambiguous: 2 (98 ff)'
-  expect_text out 'Unexplained: 7 (07 0b 0f 60 61 62 63)'
-  expect_text out 'steps of 249 opcodes.'
+  expect_text out 'Unexplained: 6 (07 0f 60 61 62 63)'
+  expect_text out 'steps of 250 opcodes.'
 done
