@@ -126,6 +126,8 @@ pub fn RuleSet.of(rules: [FlagRule]) -> RuleSet {
 pub inline fn RuleSet.has(self, rule: FlagRule) -> Bool { ((@bits >> Int(rule)) & 1) == 1 }
 pub fn RuleSet.union(self, other: RuleSet) -> RuleSet { RuleSet { bits: @bits | other.bits } }
 
+pub fn RuleSet.minus(self, other: RuleSet) -> RuleSet { RuleSet { bits: @bits & ~other.bits } }
+
 pub fn RuleSet.without(self, rule: FlagRule) -> RuleSet {
   RuleSet { bits: @bits & ~bit(rule, true) }
 }

@@ -19,6 +19,9 @@ pub type Address =
   | zero_page(index: Register?)  // The sum wraps within the page.
   | pair(Pair)
   | stack_offset
+  | pair_offset(Pair)
+  | pointer(order: ByteOrder, index: Register?)      // The word that's held at `zero_page(index)`.
+  | pointer_plus(order: ByteOrder, index: Register)  // This index is added to the word instead.
 
 pub type Place = register(Register) | field(Field) | memory(Address)
 pub type Source = place(Place) | first_byte | second_byte
@@ -31,6 +34,7 @@ pub type Target =
   | relative_to_next
   | relative_to_opcode
   | indirect_in_page(ByteOrder)  // The second byte's address wraps within the first one's page.
+  | pair_offset(Pair)
 
 pub type Condition =
   | always
@@ -62,6 +66,16 @@ pub type Behavior =
   | count_down(counter: Register, target: Target)
   | call(condition: Condition, target: Target, stack: Stack, order: ByteOrder)
   | come_back(condition: Condition, stack: Stack, order: ByteOrder)
+
+// The address of its operand in memory, if it has one.
+pub fn Behavior.address(self) -> Address? {
+  match self {
+    :binary(_, :memory(address), _) | :binary(_, _, :place(:memory(address))) => address
+    :exchange(:memory(address), _) | :exchange(_, :memory(address)) => address
+    :unary(_, :memory(address)) => address
+    else => none
+  }
+}
 
 // All of an instruction but its effect on the flags.
 pub data Form { behavior: Behavior, length: Length }
@@ -165,7 +179,15 @@ pub fn Address.resolve(self, state: State) -> u16 {
     :zero_page(index) => u16(state.code(1) +% index_value(index, state.registers))
     :pair(pair) => pair.read(state.registers)
     :stack_offset => state.registers.sp +% u16(state.code(1))
+    :pair_offset(pair) => pair.read(state.registers) +% u16(state.code(1))
+    :pointer(order, index) => order.read(state.memory, pointer_span(index, state))
+    :pointer_plus(order, index) =>
+      order.read(state.memory, pointer_span(none, state)) +% u16(state.registers.get(index))
   }
+}
+
+inline fn pointer_span(index: Register?, state: State) -> Span {
+  span_in_page(u16(state.code(1) +% index_value(index, state.registers)))
 }
 
 inline fn index_value(index: Register?, registers: Registers) -> u8 {
@@ -196,6 +218,7 @@ fn Target.resolve(self, state: State, next: u16) -> u16 {
     :indirect(order) => order.read(state.memory, span(order.operand(state)))
     :indirect_in_page(order) => order.read(state.memory, span_in_page(order.operand(state)))
     :pair(pair) => pair.read(state.registers)
+    :pair_offset(pair) => Address.pair_offset(pair).resolve(state)
     :relative_to_next => next +% u16.wrap(i8.wrap(state.code(1)))
     :relative_to_opcode => state.registers.pc +% u16.wrap(i8.wrap(state.code(1)))
   }

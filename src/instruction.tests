@@ -17,6 +17,21 @@ test "each way to name an address" {
   expect Address.stack_offset.resolve(state) == 0x80fe
 }
 
+test "a pointer wraps in the zero page, and what's added to it or to a pair at 16 bits" {
+  var state = State.with_program([0, 0xff], 0x200) else panic("it fits")
+  state.registers.general = [0xff, 0xfe, 0x03, 0x20]
+  for (address, value) in [(0xff, 0xf0), (0x00, 0xff), (0x100, 0x77), (2, 0x34), (3, 0x12)] {
+    state.memory.write(u16(address), u8(value))
+  }
+
+  expect Address.pointer(:low_first, none).resolve(state) == 0xfff0
+  expect Address.pointer(:high_first, :x).resolve(state) == 0x3412
+  expect Address.pointer_plus(:low_first, :y).resolve(state) == 0x0010
+  expect Address.pointer_plus(:high_first, :x).resolve(state) == 0xf102
+  expect Address.pair_offset(Pair { high: :a, low: :b }).resolve(state) == 0x00fd
+  expect Target.pair_offset(xy).resolve(state, 0x202) == 0x041f
+}
+
 test "fields in the operand byte choose registers" {
   effect = effect_of(:binary(:add, :field(2), :place(:field(0))), 2, [0, 0b00_01_00_11])
   expect effect == Effect { registers: Registers { ..start, general: [0x10, 4, 0, 3], pc: 2 } }

@@ -12,6 +12,8 @@ and addresses at 16.
 | `r0` to `r3` | The register that two bits of the instruction name: 0 is A, 1 is B, 2 is X and 3 is Y |
 | `[nn+X]` | The byte at an address |
 | `[zp n+X]` | The same, but the address wraps within the zero page, 0000 to 00ff |
+| `(zp n+X)` | A pointer: the word that's held in the zero page at `zp n+X`. The pointer at 00ff has its second byte at 0000. |
+| `[(zp n)+Y]` | The byte at a pointer plus a register. That sum wraps only at 16 bits. |
 | `here`, `next` | This instruction's address, and the one just past it. PC goes to `next` unless the page says otherwise. |
 
 An operation's steps happen in order, and an `if` covers the rest of its line. The instruction's own

@@ -159,6 +159,8 @@ test "a jump's words allow for what the instruction itself changes" {
   behavior = each(
     Behavior.count_down(:x, :pair(Pair { high: :x, low: :y })),
     :count_down(:y, :pair(Pair { high: :x, low: :y })),
+    :count_down(:y, :pair_offset(Pair { high: :x, low: :y })),
+    :call(:always, :indirect_in_page(:low_first), :full, :low_first),
     :call(:always, :absolute(:low_first), :full, :low_first),
     :call(:always, :indirect(:low_first), :empty, :high_first),
   )

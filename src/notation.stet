@@ -38,6 +38,14 @@ fn syntax(behavior: Behavior) -> Text {
 
 // What it does apart from the flags, as steps that happen in order.
 pub fn meaning(behavior: Behavior) -> Text {
+  if behavior.address() is some(:pointer(order, _) | :pointer_plus(order, _)) {
+    return "{operation_steps(behavior)}, with the pointer's {halves(order).0} byte first"
+  }
+
+  operation_steps(behavior)
+}
+
+fn operation_steps(behavior: Behavior) -> Text {
   match behavior {
     :nothing => "PC ← next"
     :halt => "PC stays where it is"
@@ -53,7 +61,8 @@ pub fn meaning(behavior: Behavior) -> Text {
     :load_sp(_) => "SP ← nn"
     :jump(condition, target) => provided(condition, jumping(target))
     :count_down(counter, target) => {
-      counts_target = target is :pair(pair) and (counter == pair.high or counter == pair.low)
+      counts_target =
+        target is :pair(pair) | :pair_offset(pair) and (counter == pair.high or counter == pair.low)
       when = if counts_target { " as it was" } else { "" }
       "{counter.label} ← {counter.label} - 1; if {counter.label} ≠ 0: {jumping(target)}{when}"
     }
@@ -111,7 +120,9 @@ fn place_bytes(places: [Place]) -> List<Text> {
       :register(_) | :memory(:pair(_)) => {}
       :field(field) => fields.push_unique("{place_name(place)} in bits {2 * field + 1}-{2 * field}")
       :memory(:absolute(order, _)) => return word_bytes(order)
-      :memory(:zero_page(_) | :stack_offset) => return ["n"]
+      :memory(
+        :zero_page(_) | :stack_offset | :pair_offset(_) | :pointer(_, _) | :pointer_plus(_, _)
+      ) => return ["n"]
     }
   }
 
@@ -122,6 +133,7 @@ fn target_bytes(target: Target) -> List<Text> {
   match target {
     :absolute(order) | :indirect(order) | :indirect_in_page(order) => word_bytes(order)
     :pair(_) => []
+    :pair_offset(_) => ["n"]
     :relative_to_next | :relative_to_opcode => ["d"]
   }
 }
@@ -151,6 +163,9 @@ fn address_name(address: Address) -> Text {
     :zero_page(index) => "zp n{plus(index)}"
     :pair(pair) => pair_name(pair)
     :stack_offset => "SP+n"
+    :pair_offset(pair) => "{pair_name(pair)}+n"
+    :pointer(_, index) => "(zp n{plus(index)})"
+    :pointer_plus(_, index) => "(zp n){plus(index)}"
   }
 }
 
@@ -167,6 +182,7 @@ fn target_name(target: Target) -> Text {
     :absolute(_) => "nn"
     :indirect(_) | :indirect_in_page(_) => "[nn]"
     :pair(pair) => pair_name(pair)
+    :pair_offset(pair) => address_name(:pair_offset(pair))
     :relative_to_next => "next+d"
     :relative_to_opcode => "here+d"
   }

@@ -18,6 +18,15 @@ test "calculations" {
     == "NEG [zp n+Y] | [zp n+Y] ← 0 - [zp n+Y] | n"
 }
 
+test "pointers" {
+  expect words(:binary(:move, :register(:a), :place(:memory(:pointer(:low_first, :x)))), 2)
+    == "MOV A, [(zp n+X)] | A ← [(zp n+X)], with the pointer's low byte first | n"
+  expect words(:unary(:clear, :memory(:pointer_plus(:high_first, :y))), 2)
+    == "CLR [(zp n)+Y] | [(zp n)+Y] ← 0, with the pointer's high byte first | n"
+  expect words(:count_down(:x, :pair_offset(Pair { high: :x, low: :y })), 2)
+    == "DJNZ X, XY+n | X ← X - 1; if X ≠ 0: PC ← XY+n as it was | n"
+}
+
 test "jumps and the stack" {
   expect words(:jump(:flag(:c, false), :relative_to_next), 2)
     == "JMP.NC next+d | if C = 0: PC ← next+d | d"
@@ -122,7 +131,9 @@ test "every form's name means what its operation says" {
       .replace("$2", second else "")
       .replace("PC ← [nn]", "PC ← the word that was at nn")
 
-    operation = meaning(family.form.behavior)
+    full_operation = meaning(family.form.behavior)
+    (operation, pointer_order) = full_operation.cut_text(", with the pointer's ")
+    expect heading.contains("(zp ") == (pointer_order is some("low byte first" | "high byte first"))
     expect operation.starts_with("if ") == (suffix is not none)
     guard: Text = if suffix is some(letters) { "if {usual_condition(letters)}: " } else { "" }
     expect matches(operation, guard + usual)

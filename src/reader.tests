@@ -14,6 +14,9 @@ pub const conventions: List<Text> = [
   "0 is A, 1 is B, 2 is X and 3 is Y",
   "| `[nn+X]` | The byte at an address |",
   "| `[zp n+X]` | The same, but the address wraps within the zero page, 0000 to 00ff |",
+  "| `(zp n+X)` | A pointer: the word that's held in the zero page at `zp n+X`.",
+  "The pointer at 00ff has its second byte at 0000.",
+  "| `[(zp n)+Y]` | The byte at a pointer plus a register. That sum wraps only at 16 bits. |",
   "| `here`, `next` | This instruction's address, and the one just past it.",
   "PC goes to `next` unless the page says otherwise.",
   "An operation's steps happen in order, and an `if` covers the rest of its line.",
@@ -69,7 +72,9 @@ pub fn descriptions(page: Str) -> List<Description> {
 // The nth outcome takes every flag's nth choice, or its last if it has fewer.
 pub fn Description.follow(self, before: State) -> List<Outcome> {
   var paper = Paper.new(before, @bytes)
-  paper.perform(@operation)
+  (steps, pointer_order) = @operation.cut_text(", with the pointer's ")
+  paper.pointer_order = pointer_order.map(order => "{order}")
+  paper.perform(steps)
   most_choices = @flag_effects.map(choices => choices.size).max() else panic("there are flags")
   List.filled_by(most_choices, n => {
     var after = Outcome { registers: paper.registers, writes: paper.writes }
@@ -105,6 +110,7 @@ data Paper {
   before: State,
   registers: Registers,
   operands: Map<Text, Int> = Map(),
+  pointer_order: Text? = none,
   writes: List<Write> = [],
   result: Worked? = none,
 }
@@ -227,6 +233,16 @@ fn Paper.write(edit self, location: Location, value: Int) {
 }
 
 fn Paper.term(self, text: Str) -> Int {
+  if text.strip_suffix(" as it was") is some(name) {
+    return Paper { before: @before, registers: @before.registers, operands: @operands }.term(name)
+  }
+
+  if text.strip_prefix("(zp ") is some(rest) and rest.cut(')') is (at, some(added)) {
+    (first, second) = (@read(:memory(@term(at) % 256)), @read(:memory((@term(at) + 1) % 256)))
+    pointer = joined(first, second, @pointer_order else panic("which byte of {text} is first?"))
+    return if added.is_empty() { pointer } else { pointer + @term(added.trim_prefix("+")) }
+  }
+
   if text.starts_with("[") or text.starts_with("r") { return @read(@locate(text)) }
   if text.cut('+') is (left, some(right)) { return @term(left) + @term(right) }
   if text.to_int() is some(value) { return value }
@@ -236,10 +252,6 @@ fn Paper.term(self, text: Str) -> Int {
   }
 
   if is_pair(text) { return 256 * @term(text[..1]) + @term(text[1..]) }
-  if text.strip_suffix(" as it was") is some(name) {
-    return Paper { before: @before, registers: @before.registers }.term(name)
-  }
-
   if text.strip_prefix("the word that was at nn, ") is some(how) {
     (first, wrapping) = (@term("nn"), how.strip_suffix(", wrapping within its page"))
     second = if wrapping is none { first + 1 } else { first / 256 * 256 + (first + 1) % 256 }

@@ -88,11 +88,14 @@ fn pairs() -> List<Pair> {
 
 fn places() -> List<Place> {
   var addresses: List<Address> = [:stack_offset]
-  for pair in pairs() { addresses.push(:pair(pair)) }
+  for pair in pairs() { addresses.extend([:pair(pair), :pair_offset(pair)]) }
   indexes: [Register?; 5] = [none, :a, :b, :x, :y]
   for index in indexes {
     addresses.push(:zero_page(index))
-    for order in ByteOrder.all { addresses.push(:absolute(order, index)) }
+    for order in ByteOrder.all {
+      addresses.extend([:absolute(order, index), :pointer(order, index)])
+      if index is some(register) { addresses.push(:pointer_plus(order, register)) }
+    }
   }
 
   var all = Register.all.map(register => Place.register(register))
@@ -106,7 +109,8 @@ fn targets() -> List<Target> {
     all.extend([:absolute(order), :indirect(order), :indirect_in_page(order)])
   }
 
-  all + pairs().map(pair => Target.pair(pair))
+  for pair in pairs() { all.extend([:pair(pair), :pair_offset(pair)]) }
+  all
 }
 
 fn conditions() -> List<Condition> {
@@ -132,8 +136,8 @@ table operand_bytes(place: Place) -> Int {
 }
 
 table target_bytes(target: Target) -> Int {
-  :pair(_)                                 => 0
-  :relative_to_next or :relative_to_opcode => 1
+  :pair(_) => 0
+  :pair_offset(_) or :relative_to_next or :relative_to_opcode => 1
   :absolute(_) or :indirect(_) or :indirect_in_page(_) => 2
 }
 
@@ -185,35 +189,58 @@ fn derived_rules(behavior: Behavior) -> RuleSet {
   }
 }
 
-fn only_sets_flags(behavior: Behavior) -> Bool {
+// Returns rules of which some flag has to follow one, if the behavior is listed elsewhere without.
+fn needed_rules(behavior: Behavior) -> RuleSet? {
+  derived = derived_rules(behavior)
   match behavior {
-    :binary(operation, _, _) => not operation.stores
-    :unary(operation, _) => not operation.stores
-    else => false
+    // A test for equality is the same from either side.
+    :binary(:compare, to, :place(_)) if is_later_place(to) => derived.without(:zero)
+
+    // A comparison that no flag follows is just `nothing`.
+    :binary(operation, _, _) if not operation.stores => derived
+    :unary(operation, _) if not operation.stores => derived
+    else => none
   }
 }
 
+// The first vocabulary had a few synonyms, which stay so that its verdicts do. The places that
+// were added later don't repeat them.
+fn is_later_place(place: Place) -> Bool {
+  place is :memory(:pair_offset(_) | :pointer(_, _) | :pointer_plus(_, _))
+}
+
+// The rules on offer for Z, N, C and V, in each of the behavior's families.
+fn rule_choices(behavior: Behavior) -> List<[RuleSet; 4]> {
+  var rule_sets = [fixed_rules.union(derived_rules(behavior)); 4]
+  if behavior is :unary(:rotate_right_through_carry, place) and is_later_place(place) {
+    // Bit 7 of its result is C as it was.
+    rule_sets[Int(Flag.c)] = rule_sets[Int(Flag.c)].without(:negative)
+  }
+
+  if needed_rules(behavior) is some(needed) { with_one_of(needed, rule_sets) } else { [rule_sets] }
+}
+
+// Gives a family to each choice of the first flag that follows a needed rule.
+fn with_one_of(needed: RuleSet, take rule_sets: [RuleSet; 4]) -> List<[RuleSet; 4]> {
+  var all = List<[RuleSet; 4]>()
+  for first in 0..4 {
+    others = rule_sets[first].minus(needed)
+    rule_sets[first] = needed
+    all.push(rule_sets)
+    rule_sets[first] = others
+  }
+
+  all
+}
+
 fn families_of(behavior: Behavior) -> List<Family> {
-  derived = derived_rules(behavior)
-  any_rule = fixed_rules.union(derived)
   shortest = shortest_length(behavior)
   longest = if shows_length(behavior) { 3 } else { shortest }
+  choices = rule_choices(behavior)
   var all = List<Family>()
   for length in shortest..=longest {
     form = Form { behavior, length: u16(length) }
-    if not only_sets_flags(behavior) {
-      all.push(Family { form, rule_sets: [any_rule; 4] })
-      continue
-    }
-
-    // A comparison that no flag follows is just `nothing`. So it gets a family for each choice of
-    // the first flag that does.
-    var rule_sets = [any_rule; 4]
-    for first in 0..4 {
-      rule_sets[first] = derived
-      all.push(Family { form, rule_sets })
-      rule_sets[first] = fixed_rules
-    }
+    for rule_sets in choices { all.push(Family { form, rule_sets }) }
   }
 
   all

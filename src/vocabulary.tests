@@ -31,6 +31,10 @@ fn any_state(edit rng: random.Rng) -> State {
   State { registers, memory: Memory { pattern: rng.bytes(61) } }
 }
 
+fn only_sets_flags(behavior: Behavior) -> Bool {
+  behavior is :binary(:compare | :test_bits, _, _) | :unary(:inspect, _)
+}
+
 test "apart from comparisons, no two forms do the same thing" {
   var rng = random.new(1), seen = Set<List<Effect>>()
   states =
@@ -68,7 +72,7 @@ test "a binary operation offers each distinct flag rule once" {
 }
 
 test "the vocabulary's size" {
-  expect (families.size, families.sum(family => family.size())) == (18_561, 90_797_922)
+  expect (families.size, families.sum(family => family.size())) == (29_655, 147_564_876)
 }
 
 // The first vocabulary is the one from before pointers, words and one-page stacks.
