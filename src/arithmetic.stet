@@ -40,6 +40,8 @@ pub data Calculation {
   carry: Bool = false,
   half_carry: Bool = false,
   overflow: Bool = false,
+  is_word_zero: Bool = false,
+  is_word_negative: Bool = false,
 }
 
 pub inline fn Binary.calculate(self, left: u8, right: u8, carry: Bool) -> Calculation {
@@ -107,9 +109,11 @@ pub type FlagRule =
   | no_carry
   | half_carry
   | overflow
+  | word_zero
+  | word_negative
 
 // A set of flag rules, with a bit for each in the order above.
-pub data RuleSet { bits: u16 } where bits < 1 << 11
+pub data RuleSet { bits: u32 } where bits < 1 << FlagRule.all.size
 
 // In a file, it's a list of the rules' names.
 pub RuleSet is StandIn {
@@ -118,8 +122,8 @@ pub RuleSet is StandIn {
 }
 
 pub fn RuleSet.of(rules: [FlagRule]) -> RuleSet {
-  var bits: u16 = 0
-  for rule in rules { bits |= u16(1) << Int(rule) }
+  var bits: u32 = 0
+  for rule in rules { bits |= u32(1) << Int(rule) }
   RuleSet { bits }
 }
 
@@ -155,10 +159,12 @@ pub inline fn rules_that_set(was_set: Bool, calculation: Calculation) -> RuleSet
       | bit(:carry, calculation.carry)
       | bit(:no_carry, not calculation.carry)
       | bit(:half_carry, calculation.half_carry)
-      | bit(:overflow, calculation.overflow),
+      | bit(:overflow, calculation.overflow)
+      | bit(:word_zero, calculation.is_word_zero)
+      | bit(:word_negative, calculation.is_word_negative),
   }
 }
 
-inline fn bit(rule: FlagRule, is_on: Bool) -> u16 {
-  if is_on { u16(1) << Int(rule) } else { 0 }
+inline fn bit(rule: FlagRule, is_on: Bool) -> u32 {
+  if is_on { u32(1) << Int(rule) } else { 0 }
 }

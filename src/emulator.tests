@@ -59,6 +59,15 @@ test "a table reads back from its text" {
   expect json.decode_strict<Table>(text) == small_table() and text.lines().size == 258
 }
 
+test "the rules of an ambiguous opcode read as they did before there were more of them" {
+  names = `["unchanged","cleared","set","toggled","zero","negative","even_parity","carry","no_carry","half_carry","overflow"]`
+  saved = `{"ambiguous":[{"form":{"behavior":"nothing","length":1},"rule_sets":[`
+    + [names; 4].join(",")
+    + "]}]}"
+  rules = FlagRule.all[..=Int(FlagRule.overflow)]
+  expect json.decode_strict<Verdict>(saved) == :ambiguous([family_of(:nothing, rules)])
+}
+
 test "every candidate in the vocabulary reads back from a table" {
   var table = small_table()
   table.opcodes[9] = :ambiguous(vocabulary.families)

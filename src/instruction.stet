@@ -26,6 +26,9 @@ pub type Address =
 pub type Place = register(Register) | field(Field) | memory(Address)
 pub type Source = place(Place) | first_byte | second_byte
 
+pub type WordPlace = pair(Pair) | sp | memory(address: Address, order: ByteOrder)
+pub type Adjustment = i8 where -1 <= it <= 1
+
 // Where a jump goes.
 pub type Target =
   | absolute(ByteOrder)
@@ -66,6 +69,10 @@ pub type Behavior =
   | count_down(counter: Register, target: Target)
   | call(condition: Condition, target: Target, stack: Stack, order: ByteOrder)
   | come_back(condition: Condition, stack: Stack, order: ByteOrder)
+  | load_pair(pair: Pair, order: ByteOrder)
+  | move_word(to: WordPlace, from: WordPlace, added: Adjustment)
+  | increment_sp
+  | decrement_sp
 
 // The address of its operand in memory, if it has one.
 pub fn Behavior.address(self) -> Address? {
@@ -73,6 +80,7 @@ pub fn Behavior.address(self) -> Address? {
     :binary(_, :memory(address), _) | :binary(_, _, :place(:memory(address))) => address
     :exchange(:memory(address), _) | :exchange(_, :memory(address)) => address
     :unary(_, :memory(address)) => address
+    :move_word(:memory(address, _), _, _) | :move_word(_, :memory(address, _), _) => address
     else => none
   }
 }
@@ -116,14 +124,22 @@ pub fn Form.perform(self, state: State) -> (Effect, Calculation) {
       effect.store(first, second.read(state), state)
       effect.store(second, first.read(state), state)
     }
-    :increment_pair(pair) => effect.store_pair(pair, pair.read(before) +% 1)
-    :decrement_pair(pair) => effect.store_pair(pair, pair.read(before) -% 1)
+    :increment_pair(pair) =>
+      calculation = effect.store_word(:pair(pair), pair.read(before) +% 1, state)
+    :decrement_pair(pair) =>
+      calculation = effect.store_word(:pair(pair), pair.read(before) -% 1, state)
+    :increment_sp => calculation = effect.store_word(:sp, before.sp +% 1, state)
+    :decrement_sp => calculation = effect.store_word(:sp, before.sp -% 1, state)
+    :load_pair(pair, order) =>
+      calculation = effect.store_word(:pair(pair), order.operand(state), state)
+    :load_sp(order) => calculation = effect.store_word(:sp, order.operand(state), state)
+    :move_word(to, from, added) =>
+      calculation = effect.store_word(to, from.read(state) +% u16.wrap(added), state)
     :push(register, stack) => effect.push(stack, before.get(register))
     :pop(register, stack) => {
       calculation.value = effect.pop(stack, state.memory)
       effect.registers.set(register, calculation.value)
     }
-    :load_sp(order) => effect.registers.sp = order.operand(state)
     :jump(condition, target) => if condition.holds(before) {
       effect.registers.pc = target.resolve(state, next)
     }
@@ -212,6 +228,14 @@ inline fn Source.read(self, state: State) -> u8 {
   }
 }
 
+inline fn WordPlace.read(self, state: State) -> u16 {
+  match self {
+    :pair(pair) => pair.read(state.registers)
+    :sp => state.registers.sp
+    :memory(address, order) => order.read(state.memory, span(address.resolve(state)))
+  }
+}
+
 fn Target.resolve(self, state: State, next: u16) -> u16 {
   match self {
     :absolute(order) => order.operand(state)
@@ -248,9 +272,23 @@ inline fn Effect.store(edit self, place: Place, value: u8, state: State) {
   }
 }
 
-inline fn Effect.store_pair(edit self, pair: Pair, value: u16) {
-  @registers.set(pair.high, high_byte(value))
-  @registers.set(pair.low, low_byte(value))
+// Returns the calculation that the flags may follow.
+inline fn Effect.store_word(edit self, place: WordPlace, value: u16, state: State) -> Calculation {
+  match place {
+    :pair(pair) => {
+      @registers.set(pair.high, high_byte(value))
+      @registers.set(pair.low, low_byte(value))
+    }
+    :sp => @registers.sp = value
+    :memory(address, order) => {
+      at = span(address.resolve(state))
+      (first, second) = order.split(value)
+      @write(at[0], first)
+      @write(at[1], second)
+    }
+  }
+
+  Calculation { is_word_zero: value == 0, is_word_negative: value >= 0x8000 }
 }
 
 inline fn Effect.write(edit self, address: u16, value: u8) {

@@ -48,6 +48,24 @@ test "a comparison sets flags and stores nothing" {
     == Outcome { registers: Registers { ..start, flags: [false, true, true, true], pc: 2 } }
 }
 
+test "a word wraps only at 16 bits, and its address is found first" {
+  stored = effect_of(:move_word(:memory(:zero_page(none), :low_first), :sp, 0), 2, [0, 0xff])
+  expect stored.outcome().writes
+    == [Write { address: 0xff, value: 0 }, Write { address: 0x100, value: 0x80 }]
+
+  // The first byte lands on the pointer.
+  through =
+    effect_of(:move_word(:memory(:pointer(:low_first, none), :high_first), :sp, 0), 2, [0, 2, 2, 0])
+  expect through.outcome().writes
+    == [Write { address: 2, value: 0x80 }, Write { address: 3, value: 0 }]
+
+  last = WordPlace.memory(:absolute(:low_first, none), :high_first)
+  expect effect_of(:move_word(:sp, last, 0), 3, [7, 0xff, 0xff, 1, 2, 3]).registers.sp == 0x0107
+  expect effect_of(:move_word(:pair(xy), :memory(:pair(xy), :high_first), 0), 1, [
+    0, 0, 0, 7, 8,
+  ]).registers.general == [0x10, 0x01, 7, 8]
+}
+
 test "jumps" {
   expect effect_of(:jump(:always, :relative_to_next), 2, [0, 0xfc]).registers.pc == 0xfffe
   expect effect_of(:jump(:not_less, :relative_to_opcode), 2, [0, 5]).registers.pc == 5

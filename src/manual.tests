@@ -1,7 +1,7 @@
 import random { Rng }
 import ./arithmetic { Binary, Unary }
 import ./experiment
-import ./instruction { Behavior, Instruction, Pair }
+import ./instruction { Behavior, ByteOrder, Instruction, Pair, WordPlace }
 import ./learner
 import ./machine { State }
 import ./processor { Processor }
@@ -152,6 +152,38 @@ test "every flag rule of an operation on one byte does what its words say, for e
 test "every flag rule of an operation on two bytes does what its words say" {
   behavior = Behavior.binary(each(Binary.all), :register(:a), :place(:register(:b)))
   expect_words_to_match(family_for(behavior), every_a([0, 1, 0x0f, 0x10, 0x5a, 0x7f, 0x80, 0xff]))
+}
+
+test "every flag rule of an operation on a word does what its words say" {
+  xy = Pair { high: :x, low: :y }
+  memory = WordPlace.memory(:stack_offset, each(ByteOrder.all))
+  behavior = each(
+    Behavior.increment_pair(xy),
+    :decrement_pair(xy),
+    :increment_sp,
+    :decrement_sp,
+    :load_sp(:low_first),
+    :load_pair(xy, :high_first),
+    :move_word(:pair(xy), :sp, 0),
+    :move_word(:pair(xy), :sp, 1),
+    :move_word(:sp, :pair(xy), 0),
+    :move_word(:sp, :pair(xy), -1),
+    :move_word(:sp, memory, 0),
+    :move_word(:pair(xy), memory, 0),
+    :move_word(memory, :sp, 0),
+    :move_word(memory, :pair(xy), 0),
+  )
+
+  edges: [u16; 9] = [0, 1, 0xff, 0x100, 0x7fff, 0x8000, 0x8001, 0xff00, 0xffff]
+  states = edges.flat_map(first => edges.map(sp => State {
+    registers: machine.Registers {
+      general: [0, 0, machine.high_byte(first), machine.low_byte(first)],
+      sp,
+    },
+    memory: machine.Memory { pattern: first.be_bytes() },
+  }))
+
+  expect_words_to_match(family_for(behavior), states)
 }
 
 test "a jump's words allow for what the instruction itself changes" {

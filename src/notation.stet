@@ -2,7 +2,8 @@
 import ./arithmetic { Binary, FlagRule, RuleSet, Unary }
 import ./family { Family }
 import ./instruction {
-  Address, Behavior, ByteOrder, Condition, Form, Pair, Place, Source, Stack, Target,
+  Address, Adjustment, Behavior, ByteOrder, Condition, Form, Pair, Place, Source, Stack, Target,
+  WordPlace,
 }
 import ./machine { Flag, Register }
 
@@ -29,6 +30,10 @@ fn syntax(behavior: Behavior) -> Text {
     :push(register, _) => "PUSH {register.label}"
     :pop(register, _) => "POP {register.label}"
     :load_sp(_) => "MOV SP, nn"
+    :load_pair(pair, _) => "MOV {pair_name(pair)}, nn"
+    :move_word(to, from, added) => "MOV {word_name(to)}, {word_name(from)}{adjustment(added)}"
+    :increment_sp => "INC SP"
+    :decrement_sp => "DEC SP"
     :jump(condition, target) => "JMP{suffix(condition)} {target_name(target)}"
     :count_down(counter, target) => "DJNZ {counter.label}, {target_name(target)}"
     :call(condition, target, _, _) => "CALL{suffix(condition)} {target_name(target)}"
@@ -59,6 +64,11 @@ fn operation_steps(behavior: Behavior) -> Text {
     :push(register, stack) => pushing(stack, register.label)
     :pop(register, stack) => popping(stack, register.label)
     :load_sp(_) => "SP ← nn"
+    :load_pair(pair, _) => "{pair_name(pair)} ← nn"
+    :move_word(to, from, added) =>
+      "{word_name(to)} ← {word_name(from)}{adjustment(added)}{order_note(to)}{order_note(from)}"
+    :increment_sp => "SP ← SP + 1"
+    :decrement_sp => "SP ← SP - 1"
     :jump(condition, target) => provided(condition, jumping(target))
     :count_down(counter, target) => {
       counts_target =
@@ -84,17 +94,19 @@ fn operation_steps(behavior: Behavior) -> Text {
 }
 
 pub table flag_effect(rule: FlagRule) -> Str {
-  :unchanged   => "unchanged"
-  :cleared     => "cleared"
-  :set         => "set"
-  :toggled     => "inverted"
-  :zero        => "result is zero"
-  :negative    => "bit 7 of result"
-  :even_parity => "result has even parity"
-  :carry       => "carry"
-  :no_carry    => "no carry"
-  :half_carry  => "half carry"
-  :overflow    => "signed overflow"
+  :unchanged     => "unchanged"
+  :cleared       => "cleared"
+  :set           => "set"
+  :toggled       => "inverted"
+  :zero          => "result is zero"
+  :negative      => "bit 7 of result"
+  :even_parity   => "result has even parity"
+  :carry         => "carry"
+  :no_carry      => "no carry"
+  :half_carry    => "half carry"
+  :overflow      => "signed overflow"
+  :word_zero     => "all 16 bits of result are zero"
+  :word_negative => "bit 15 of result"
 }
 
 // What each byte after the opcode holds.
@@ -103,9 +115,14 @@ pub fn operand_bytes(form: Form) -> List<Text> {
     :binary(_, to, :place(from)) | :exchange(to, from) => place_bytes([to, from])
     :binary(_, to, from) => place_bytes([to]) + [source_name(from)]
     :unary(_, place) => place_bytes([place])
-    :load_sp(order) => word_bytes(order)
+    :load_sp(order) | :load_pair(_, order) => word_bytes(order)
+    :move_word(_, _, _) => if form.behavior.address() is some(address) {
+      place_bytes([:memory(address)])
+    } else {
+      []
+    }
     :jump(_, target) | :count_down(_, target) | :call(_, target, _, _) => target_bytes(target)
-    :nothing | :halt | :increment_pair(_) | :decrement_pair(_) => []
+    :nothing | :halt | :increment_pair(_) | :decrement_pair(_) | :increment_sp | :decrement_sp => []
     :push(_, _) | :pop(_, _) | :come_back(_, _, _) => []
   }
 
@@ -155,6 +172,24 @@ fn place_name(place: Place) -> Text {
     :field(field) => "r{field}"
     :memory(address) => "[{address_name(address)}]"
   }
+}
+
+fn word_name(place: WordPlace) -> Text {
+  match place {
+    :pair(pair) => pair_name(pair)
+    :sp => "SP"
+    :memory(address, _) => "word [{address_name(address)}]"
+  }
+}
+
+fn order_note(place: WordPlace) -> Text {
+  if place is :memory(_, order) { ", {halves(order).0} byte first" } else { "" }
+}
+
+table adjustment(added: Adjustment) -> Str {
+  0    => ""
+  1    => " + 1"
+  else => " - 1"
 }
 
 fn address_name(address: Address) -> Text {

@@ -27,6 +27,17 @@ test "pointers" {
     == "DJNZ X, XY+n | X ← X - 1; if X ≠ 0: PC ← XY+n as it was | n"
 }
 
+test "words" {
+  xy = Pair { high: :x, low: :y }
+  expect words(:load_pair(xy, :high_first), 3)
+    == "MOV XY, nn | XY ← nn | high byte of nn, low byte of nn"
+  expect words(:move_word(:sp, :pair(xy), -1), 1) == "MOV SP, XY - 1 | SP ← XY - 1 | "
+  expect words(:move_word(:memory(:absolute(:low_first, none), :high_first), :sp, 0), 3)
+    == "MOV word [nn], SP | word [nn] ← SP, high byte first | low byte of nn, high byte of nn"
+  expect meaning(:move_word(:pair(xy), :memory(:pointer(:high_first, :x), :low_first), 0))
+    == "XY ← word [(zp n+X)], low byte first, with the pointer's high byte first"
+}
+
 test "jumps and the stack" {
   expect words(:jump(:flag(:c, false), :relative_to_next), 2)
     == "JMP.NC next+d | if C = 0: PC ← next+d | d"
@@ -136,6 +147,12 @@ test "every form's name means what its operation says" {
     expect heading.contains("(zp ") == (pointer_order is some("low byte first" | "high byte first"))
     expect operation.starts_with("if ") == (suffix is not none)
     guard: Text = if suffix is some(letters) { "if {usual_condition(letters)}: " } else { "" }
-    expect matches(operation, guard + usual)
+    orders: List<Text> = if heading.contains("word [") {
+      [", low byte first", ", high byte first"]
+    } else {
+      [""]
+    }
+
+    expect orders.any(order => matches(operation, guard + usual + order))
   }
 }

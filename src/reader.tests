@@ -6,7 +6,7 @@ import ./machine { Outcome, Registers, State, Write }
 // The conventions that the reader goes by, in the legend's words.
 pub const conventions: List<Text> = [
   "Opcodes, addresses and the values in registers and memory are in hexadecimal.",
-  "Bytes wrap at 8 bits, and addresses at 16.",
+  "Bytes wrap at 8 bits, and addresses and other words at 16.",
   "`XY` is a pair of them, with the high byte first.",
   "| `k` | A constant byte in the instruction |",
   "| `n`, `nn` | An unsigned byte, or a word, in the instruction |",
@@ -17,15 +17,18 @@ pub const conventions: List<Text> = [
   "| `(zp n+X)` | A pointer: the word that's held in the zero page at `zp n+X`.",
   "The pointer at 00ff has its second byte at 0000.",
   "| `[(zp n)+Y]` | The byte at a pointer plus a register. That sum wraps only at 16 bits. |",
+  "| `word [nn+X]` | The word whose first byte is `[nn+X]`.",
+  "The address is found before anything changes.",
   "| `here`, `next` | This instruction's address, and the one just past it.",
   "PC goes to `next` unless the page says otherwise.",
   "An operation's steps happen in order, and an `if` covers the rest of its line.",
   "The instruction's own bytes are read before anything changes.",
   "Both sides of `↔` are found before either changes.",
   `"As it was" and "the word that was at" also mean before anything changes.`,
-  "A word in memory has its second byte at the next address.",
+  "A word in memory has its second byte at the next address, so `word [zp n]` goes on from 00ff to 0100.",
   `"wrapping within its page" keeps the address's high byte`,
-  "The result is the byte that the operation works out.",
+  "The result is the byte or the word that the operation works out or copies.",
+  "A jump, and the step of the stack that goes with a pop, don't count.",
   "is set if that's true and cleared if it isn't.",
   "A subtraction's carry is its borrow, and a shift's or a rotation's is the bit that left the end.",
   "The half carry is the one between bits 3 and 4.",
@@ -74,6 +77,7 @@ pub fn Description.follow(self, before: State) -> List<Outcome> {
   var paper = Paper.new(before, @bytes)
   (steps, pointer_order) = @operation.cut_text(", with the pointer's ")
   paper.pointer_order = pointer_order.map(order => "{order}")
+  paper.steps_stack = steps.contains("[SP]")
   paper.perform(steps)
   most_choices = @flag_effects.map(choices => choices.size).max() else panic("there are flags")
   List.filled_by(most_choices, n => {
@@ -102,7 +106,13 @@ pub fn is_same_outcome(before: State, first: Outcome, second: Outcome) -> Bool {
 }
 
 // A formula's value. The rest is none where the legend gives it no meaning.
-data Worked { value: Int, carry: Bool? = none, half_carry: Bool? = none, overflow: Bool? = none }
+data Worked {
+  value: Int,
+  is_word: Bool = false,
+  carry: Bool? = none,
+  half_carry: Bool? = none,
+  overflow: Bool? = none,
+}
 
 type Location = register(Int) | memory(Int)
 
@@ -111,6 +121,7 @@ data Paper {
   registers: Registers,
   operands: Map<Text, Int> = Map(),
   pointer_order: Text? = none,
+  steps_stack: Bool = false,
   writes: List<Write> = [],
   result: Worked? = none,
 }
@@ -170,7 +181,12 @@ fn Paper.perform(edit self, steps: Str) {
     @write(second, first_value)
   } else {
     (place, some(formula)) = step.cut_text(" ← ") else panic("what is {step}?")
-    @assign(place, @work_out(formula))
+    if place.strip_prefix("word ") is some(memory) {
+      (source, some(order)) = formula.cut_text(", ") else panic("which byte of {place} is first?")
+      @store_word(memory, @term(source), order)
+    } else {
+      @assign(place, @work_out(formula))
+    }
   }
 
   if later is some(rest) { @perform(rest) }
@@ -187,18 +203,35 @@ fn Paper.holds(self, condition: Str) -> Bool {
 fn Paper.assign(edit self, place: Str, worked: Worked) {
   (value, pc) = (worked.value, Int(@registers.pc))
   match place {
-    "SP" => @registers.sp = u16.wrap(value)
+    "SP" => {
+      @registers.sp = u16.wrap(value)
+      if not @steps_stack { @result = Worked { value, is_word: true } }
+    }
     "PC" => @registers.pc = u16.wrap(value)
     "low byte of PC" => @registers.pc = u16(pc / 256 * 256 + value)
     "high byte of PC" => @registers.pc = u16(value * 256 + pc % 256)
     else => if is_pair(place) {
       @write(@locate(place[..1]), value.floor_div(256))
       @write(@locate(place[1..]), value)
+      @result = Worked { value, is_word: true }
     } else {
       @write(@locate(place), value)
       @result = worked
     }
   }
+}
+
+fn Paper.locate_word(self, place: Str) -> (Location, Location) {
+  :memory(address) = @locate(place) else panic("{place} isn't in memory")
+  (:memory(address), :memory((address + 1) % 65536))
+}
+
+fn Paper.store_word(edit self, place: Str, value: Int, order: Str) {
+  (first, second) = @locate_word(place)
+  (low, high) = if is_low_first(order) { (first, second) } else { (second, first) }
+  @write(low, value % 256)
+  @write(high, value / 256)
+  @result = Worked { value, is_word: true }
 }
 
 fn is_pair(name: Str) -> Bool {
@@ -237,6 +270,11 @@ fn Paper.term(self, text: Str) -> Int {
     return Paper { before: @before, registers: @before.registers, operands: @operands }.term(name)
   }
 
+  if text.strip_prefix("word ") is some(rest) and rest.cut_text(", ") is (place, some(order)) {
+    (first, second) = @locate_word(place)
+    return joined(@read(first), @read(second), order)
+  }
+
   if text.strip_prefix("(zp ") is some(rest) and rest.cut(')') is (at, some(added)) {
     (first, second) = (@read(:memory(@term(at) % 256)), @read(:memory((@term(at) + 1) % 256)))
     pointer = joined(first, second, @pointer_order else panic("which byte of {text} is first?"))
@@ -268,11 +306,12 @@ fn Paper.term(self, text: Str) -> Int {
 }
 
 fn joined(first: Int, second: Int, order: Str) -> Int {
-  match order {
-    "low byte first" => first + 256 * second
-    "high byte first" => 256 * first + second
-    else => panic("what is {order}?")
-  }
+  if is_low_first(order) { first + 256 * second } else { 256 * first + second }
+}
+
+fn is_low_first(order: Str) -> Bool {
+  expect order is "low byte first" | "high byte first"
+  order == "low byte first"
 }
 
 fn Paper.work_out(self, formula: Str) -> Worked {
@@ -350,6 +389,14 @@ fn Paper.flag_after(self, flag: Int, effect: Str) -> Bool {
 }
 
 fn Worked.test(self, effect: Str) -> Bool? {
+  if @is_word {
+    return match effect {
+      "all 16 bits of result are zero" => @value.floor_mod(65536) == 0
+      "bit 15 of result" => @value.floor_mod(65536) >= 32768
+      else => none
+    }
+  }
+
   byte = @value.floor_mod(256)
   match effect {
     "result is zero" => byte == 0

@@ -6,7 +6,7 @@
 import ./arithmetic { Binary, RuleSet, Unary }
 import ./family { Family }
 import ./instruction {
-  Address, Behavior, ByteOrder, Condition, Form, Pair, Place, Source, Stack, Target,
+  Address, Behavior, ByteOrder, Condition, Form, Pair, Place, Source, Stack, Target, WordPlace,
 }
 import ./machine { Flag, Register }
 
@@ -20,7 +20,32 @@ fn behaviors() -> List<Behavior> {
     for stack in Stack.all { all.extend([:push(register, stack), :pop(register, stack)]) }
   }
 
-  all + calculations() + jumps()
+  all + calculations() + jumps() + word_operations()
+}
+
+fn word_operations() -> List<Behavior> {
+  var all: List<Behavior> = [:increment_sp, :decrement_sp], holders: List<WordPlace> = [:sp]
+  for pair in pairs() {
+    holders.push(:pair(pair))
+    for order in ByteOrder.all { all.push(:load_pair(pair, order)) }
+    all.extend([
+      :move_word(:pair(pair), :sp, 0),
+      :move_word(:pair(pair), :sp, 1),
+      :move_word(:sp, :pair(pair), 0),
+      :move_word(:sp, :pair(pair), -1),
+    ])
+  }
+
+  for address in addresses() {
+    for order in ByteOrder.all {
+      memory = WordPlace.memory(address, order)
+      for holder in holders {
+        all.extend([:move_word(holder, memory, 0), :move_word(memory, holder, 0)])
+      }
+    }
+  }
+
+  all
 }
 
 fn calculations() -> List<Behavior> {
@@ -86,21 +111,25 @@ fn pairs() -> List<Pair> {
     .filter(pair => pair.high != pair.low)
 }
 
-fn places() -> List<Place> {
-  var addresses: List<Address> = [:stack_offset]
-  for pair in pairs() { addresses.extend([:pair(pair), :pair_offset(pair)]) }
+fn addresses() -> List<Address> {
+  var all: List<Address> = [:stack_offset]
+  for pair in pairs() { all.extend([:pair(pair), :pair_offset(pair)]) }
   indexes: [Register?; 5] = [none, :a, :b, :x, :y]
   for index in indexes {
-    addresses.push(:zero_page(index))
+    all.push(:zero_page(index))
     for order in ByteOrder.all {
-      addresses.extend([:absolute(order, index), :pointer(order, index)])
-      if index is some(register) { addresses.push(:pointer_plus(order, register)) }
+      all.extend([:absolute(order, index), :pointer(order, index)])
+      if index is some(register) { all.push(:pointer_plus(order, register)) }
     }
   }
 
+  all
+}
+
+fn places() -> List<Place> {
   var all = Register.all.map(register => Place.register(register))
   for field in 0..4 { all.push(:field(field)) }
-  all + addresses.map(address => Place.memory(address))
+  all + addresses().map(address => Place.memory(address))
 }
 
 fn targets() -> List<Target> {
@@ -147,9 +176,14 @@ fn shortest_length(behavior: Behavior) -> Int {
       max(operand_bytes(to), operand_bytes(from))
     :binary(_, to, _) => operand_bytes(to) + 1
     :unary(_, place) => operand_bytes(place)
-    :load_sp(_) => 2
+    :load_sp(_) | :load_pair(_, _) => 2
+    :move_word(_, _, _) => if behavior.address() is some(address) {
+      operand_bytes(:memory(address))
+    } else {
+      0
+    }
     :jump(_, target) | :count_down(_, target) | :call(_, target, _, _) => target_bytes(target)
-    :nothing | :halt | :increment_pair(_) | :decrement_pair(_) => 0
+    :nothing | :halt | :increment_pair(_) | :decrement_pair(_) | :increment_sp | :decrement_sp => 0
     :push(_, _) | :pop(_, _) | :come_back(_, _, _) => 0
   }
 }
@@ -169,6 +203,7 @@ const fixed_rules = RuleSet.of([:unchanged, :cleared, :set, :toggled])
 // The rules by which a flag may follow the calculation, less those that would repeat another rule.
 fn derived_rules(behavior: Behavior) -> RuleSet {
   of_value = RuleSet.of([:zero, :negative, :even_parity])
+  of_word = RuleSet.of([:word_zero, :word_negative])
   of_shift = of_value.union(RuleSet.of([:carry, :no_carry]))
   of_sum = of_shift.union(RuleSet.of([:half_carry, :overflow]))
   match behavior {
@@ -185,6 +220,8 @@ fn derived_rules(behavior: Behavior) -> RuleSet {
       :rotate_right => of_shift.without(:carry)    // The bit that left is the result's sign.
     }
     :pop(_, _) | :count_down(_, _) => of_value
+    :load_pair(_, _) | :load_sp(_) | :move_word(_, _, _) => of_word
+    :increment_pair(_) | :decrement_pair(_) | :increment_sp | :decrement_sp => of_word
     else => RuleSet.of([])
   }
 }
@@ -199,6 +236,12 @@ fn needed_rules(behavior: Behavior) -> RuleSet? {
     // A comparison that no flag follows is just `nothing`.
     :binary(operation, _, _) if not operation.stores => derived
     :unary(operation, _) if not operation.stores => derived
+
+    // YX in one byte order is XY in the other, except that their bit 15 isn't the same bit.
+    :load_pair(pair, _)
+        | :move_word(:pair(pair), :memory(_, _), _)
+        | :move_word(:memory(_, _), :pair(pair), _) if Int(pair.high) > Int(pair.low) =>
+          RuleSet.of([:word_negative])
     else => none
   }
 }

@@ -36,12 +36,17 @@ fn only_sets_flags(behavior: Behavior) -> Bool {
 }
 
 test "apart from comparisons, no two forms do the same thing" {
-  var rng = random.new(1), seen = Set<List<Effect>>()
+  var rng = random.new(1), seen = Set<List<(Effect, Bool)>>()
   states =
     List.filled_by(100, _ => any_state(edit rng)) + List.filled_by(100, _ => edgy_state(edit rng))
-  for family in families {
-    if only_sets_flags(family.form.behavior) { continue }
-    expect seen.add(states.map(state => family.form.perform(state).0))
+  for form in Set.of(families.map(family => family.form)) {
+    if only_sets_flags(form.behavior) { continue }
+
+    // YX and XY can be moved alike and still differ in bit 15.
+    expect seen.add(states.map(state => {
+      (effect, calculation) = form.perform(state)
+      (effect, calculation.is_word_negative)
+    }))
   }
 }
 
@@ -72,7 +77,7 @@ test "a binary operation offers each distinct flag rule once" {
 }
 
 test "the vocabulary's size" {
-  expect (families.size, families.sum(family => family.size())) == (29_655, 147_564_876)
+  expect (families.size, families.sum(family => family.size())) == (44_497, 154_042_096)
 }
 
 // The first vocabulary is the one from before pointers, words and one-page stacks.
@@ -111,6 +116,7 @@ fn was_first(behavior: Behavior) -> Bool {
     :call(condition, target, stack, _) =>
       was_first_condition(condition) and was_first_target(target) and stack is :full | :empty
     :come_back(condition, stack, _) => was_first_condition(condition) and stack is :full | :empty
+    else => false
   }
 }
 
