@@ -53,7 +53,9 @@ pub fn draw_state(opcode: u8, edit rng: Rng) -> State {
   State { registers, memory }
 }
 
-const most_proposals = 4096
+// Only one state in about 450 shows whether counting a word down sets a flag at zero. With this
+// many proposals the search doesn't miss that, which would leave a plain `DEC XY` ambiguous.
+const most_proposals = 16_384
 const shortlist_size = 8
 const panel_size = 16
 

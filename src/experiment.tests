@@ -30,3 +30,17 @@ test "there is nothing to separate in one survivor, or in none" {
   expect separating_state([only(:nothing)], 0, edit rng) is none
   expect separating_state([], 0, edit rng) is none
 }
+
+// No two candidates are harder to tell apart than these, which differ at one value of a word.
+test "it all but certainly finds the one value in 65,536 at which a word becomes zero" {
+  var rng = random.new(1), family = only(:decrement_pair(Pair { high: :x, low: :y }))
+  family.rule_sets[0] = RuleSet.of([:cleared, :word_zero])
+  searches = 50
+  var found = 0
+  for _ in 0..searches * most_proposals {
+    if separates([family], family.first_member(), draw_state(0x42, edit rng)) { found += 1 }
+  }
+
+  // A search that can expect 30 such states finds none once in ten million million.
+  expect found / searches >= 30
+}

@@ -1,6 +1,6 @@
 import ./arithmetic { Binary, FlagRule }
 import ./family { Family }
-import ./instruction { Behavior, Form, Instruction, Place }
+import ./instruction { Behavior, Form, Instruction, Length, Pair, Place, WordPlace }
 import ./machine { Memory, Registers }
 import ./observation { agrees }
 import ./verdict { Verdict }
@@ -81,6 +81,65 @@ test "an instruction that's left out as a synonym is still described" {
     hidden.flag_rules[..rules.size].copy_from(rules)
     expect verdict_on(hidden, 100, edit rng) != :unexplained
   }
+}
+
+fn planted(behavior: Behavior, length: Length, flag_rules: [FlagRule; 4]) -> Instruction {
+  Instruction { form: Form { behavior, length }, flag_rules }
+}
+
+const kept: [FlagRule; 4] = [:unchanged; 4]
+const xy = Pair { high: :x, low: :y }
+const yx = Pair { high: :y, low: :x }
+
+test "an old description is kept, though a new candidate is nearly always the same" {
+  hidden = each(
+    planted(:decrement_pair(yx), 1, [:cleared; 4]),
+    planted(:increment_pair(xy), 1, [:cleared; 4]),
+    planted(:load_sp(:high_first), 3, [:cleared; 4]),
+    planted(:call(:greater, :indirect(:low_first), :full, :low_first), 3, kept),
+    planted(:count_down(:b, :indirect(:high_first)), 3, kept),
+  )
+
+  for seed in 0..40 {
+    var rng = random.new(seed)
+    expect verdict_on(hidden, 500, edit rng) == :explained(hidden)
+  }
+}
+
+test "of two synonyms, the one that's preferred is the description" {
+  word = WordPlace.memory(:pair_offset(xy), :high_first)
+  reversed = WordPlace.memory(:pair_offset(xy), :low_first)
+  zero: [FlagRule; 4] = [:word_zero, :unchanged, :unchanged, :cleared]
+  signed: [FlagRule; 4] = [:word_zero, :word_negative, :unchanged, :cleared]
+  (byte, a) = (Place.memory(:pointer_plus(:low_first, :y)), Place.register(:a))
+  equal: [FlagRule; 4] = [:zero, :unchanged, :unchanged, :unchanged]
+  rotation = Behavior.unary(:rotate_right_through_carry, byte)
+  (hidden, preferred) = each(
+    (planted(:load_pair(yx, :low_first), 3, kept), planted(:load_pair(xy, :high_first), 3, kept)),
+    (
+      planted(:move_word(:pair(yx), reversed, 0), 2, zero),
+      planted(:move_word(:pair(xy), word, 0), 2, zero),
+    ),
+    (
+      planted(:move_word(word, :pair(yx), 0), 2, zero),
+      planted(:move_word(reversed, :pair(xy), 0), 2, zero),
+    ),
+    (
+      planted(:move_word(word, :pair(yx), 0), 2, signed),
+      planted(:move_word(word, :pair(yx), 0), 2, signed),
+    ),
+    (
+      planted(:binary(:compare, byte, :place(a)), 2, equal),
+      planted(:binary(:compare, a, :place(byte)), 2, equal),
+    ),
+    (
+      planted(rotation, 2, [:negative; 4]),
+      planted(rotation, 2, [:negative, :negative, :unchanged, :negative]),
+    ),
+  )
+
+  var rng = random.new(1)
+  expect verdict_on(hidden, 100, edit rng) == :explained(preferred)
 }
 
 test "experiments stop as soon as an opcode is unexplained" with Processor = Wren.new() {
