@@ -23,7 +23,7 @@ pub type Address =
   | pointer(order: ByteOrder, index: Register?)      // The word that's held at `zero_page(index)`.
   | pointer_plus(order: ByteOrder, index: Register)  // This index is added to the word instead.
 
-pub type Place = register(Register) | field(Field) | memory(Address)
+pub type Place = register(Register) | field(Field) | memory(Address) | sp_low
 pub type Source = place(Place) | first_byte | second_byte
 
 pub type WordPlace = pair(Pair) | sp | memory(address: Address, order: ByteOrder)
@@ -52,7 +52,13 @@ pub type Condition =
   | not_higher_with_carry
 
 // The stack grows downward. SP points either at the last byte pushed or at the free one below it.
-pub type Stack = full | empty
+// One that's in a page is at 0100 to 01ff, and goes by SP's low byte alone.
+pub table Stack | is_full: Bool | is_in_page: Bool {
+  full          | true          | false
+  empty         | false         | false
+  full_in_page  | true          | true
+  empty_in_page | false         | true
+}
 
 pub type Behavior =
   | nothing
@@ -179,7 +185,8 @@ inline fn ByteOrder.operand(self, state: State) -> u16 { @join(state.code(1), st
 type Span = [u16; 2]
 
 inline fn span(first: u16) -> Span { [first, first +% 1] }
-inline fn span_in_page(first: u16) -> Span { [first, word(high_byte(first), low_byte(first) +% 1)] }
+inline fn span_in_page(first: u16) -> Span { [first, with_low_byte(first, low_byte(first) +% 1)] }
+inline fn with_low_byte(value: u16, low: u8) -> u16 { word(high_byte(value), low) }
 
 inline fn ByteOrder.read(self, memory: Memory, at: Span) -> u16 {
   @join(memory.read(at[0]), memory.read(at[1]))
@@ -217,6 +224,7 @@ inline fn Place.read(self, state: State) -> u8 {
     :register(register) => state.registers.get(register)
     :field(field) => state.registers.general[field_value(field, state)]
     :memory(address) => state.memory.read(address.resolve(state))
+    :sp_low => low_byte(state.registers.sp)
   }
 }
 
@@ -269,6 +277,7 @@ inline fn Effect.store(edit self, place: Place, value: u8, state: State) {
     :register(register) => @registers.set(register, value)
     :field(field) => @registers.general[field_value(field, state)] = value
     :memory(address) => @write(address.resolve(state), value)
+    :sp_low => @registers.sp = with_low_byte(@registers.sp, value)
   }
 }
 
@@ -296,14 +305,26 @@ inline fn Effect.write(edit self, address: u16, value: u8) {
   if @first_write is none { @first_write = write } else { @second_write = write }
 }
 
+// The address of the last byte that was pushed.
+inline fn Stack.top(self, sp: u16) -> u16 {
+  address = if @is_full { sp } else { sp +% 1 }
+  if @is_in_page { word(0x01, low_byte(address)) } else { address }
+}
+
+inline fn Stack.moved(self, sp: u16, step: i8) -> u16 {
+  moved = sp +% u16.wrap(step)
+  if @is_in_page { with_low_byte(sp, low_byte(moved)) } else { moved }
+}
+
 inline fn Effect.push(edit self, stack: Stack, value: u8) {
-  @write(if stack is :full { @registers.sp -% 1 } else { @registers.sp }, value)
-  @registers.sp -%= 1
+  @registers.sp = stack.moved(@registers.sp, -1)
+  @write(stack.top(@registers.sp), value)
 }
 
 inline fn Effect.pop(edit self, stack: Stack, memory: Memory) -> u8 {
-  @registers.sp +%= 1
-  memory.read(if stack is :full { @registers.sp -% 1 } else { @registers.sp })
+  value = memory.read(stack.top(@registers.sp))
+  @registers.sp = stack.moved(@registers.sp, 1)
+  value
 }
 
 pub fn Effect.outcome(self) -> Outcome {

@@ -91,6 +91,16 @@ test "higher, where C means no borrow" (registers: Registers) {
   expect Condition.not_higher_with_carry.holds(registers) != is_higher
 }
 
+test "a stack in one page wraps there, and leaves SP's high byte alone" {
+  (stack, address) = each((Stack.full_in_page, u16(0x01ff)), (:empty_in_page, 0x0100))
+  expect effect_of(:push(:a, stack), 1, [0]) == Effect {
+    registers: Registers { ..start, sp: 0x80ff, pc: 1 },
+    first_write: Write { address, value: 0x10 },
+  }
+
+  expect effect_of(:binary(:move, :sp_low, :place(:register(:y))), 1, [0]).registers.sp == 0x8003
+}
+
 test "a return undoes a call" (state: State, stack: Stack, order: ByteOrder) {
   (called, _) = Form { behavior: :call(:always, :pair(xy), stack, order), length: 1 }.perform(state)
   var inside = State { registers: called.registers, memory: state.memory }

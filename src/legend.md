@@ -6,6 +6,7 @@ and addresses and other words at 16.
 | Notation | Meaning |
 |-|-|
 | `A`, `B`, `X`, `Y` | The byte registers. `XY` is a pair of them, with the high byte first. |
+| `SPL` | The low byte of SP. It wraps like any byte, and changing it leaves the high byte alone. |
 | `k` | A constant byte in the instruction |
 | `n`, `nn` | An unsigned byte, or a word, in the instruction |
 | `d` | A signed byte in the instruction |

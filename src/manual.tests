@@ -1,7 +1,7 @@
 import random { Rng }
 import ./arithmetic { Binary, Unary }
 import ./experiment
-import ./instruction { Behavior, ByteOrder, Instruction, Pair, WordPlace }
+import ./instruction { Behavior, ByteOrder, Instruction, Pair, Stack, WordPlace }
 import ./learner
 import ./machine { State }
 import ./processor { Processor }
@@ -135,16 +135,25 @@ fn family_for(behavior: Behavior) -> Family {
     else panic("it's in the vocabulary")
 }
 
-// Every value of A, which the stack holds too, with each of these in B and the flags both ways.
+// Every value of A, which SP and the stack hold too, with each of these in B and the flags both
+// ways.
 fn every_a(values_of_b: [u8]) -> List<State> {
   values_of_b.flat_map(b => List.filled_by(512, n => State {
-    registers: machine.Registers { general: [u8.wrap(n), b, 0, 0], flags: [n >= 256; 4] },
+    registers: machine.Registers {
+      general: [u8.wrap(n), b, 0, 0],
+      flags: [n >= 256; 4],
+      sp: u16(n),
+    },
     memory: machine.Memory { pattern: [u8.wrap(n)] },
   }))
 }
 
 test "every flag rule of an operation on one byte does what its words say, for every value" {
-  others: List<Behavior> = [:pop(:b, :full), :pop(:b, :empty), :count_down(:a, :relative_to_next)]
+  others: List<Behavior> = Stack.all.map(stack => Behavior.pop(:b, stack)) + [
+    :count_down(:a, :relative_to_next),
+    :binary(:move, :sp_low, :place(:register(:a))),
+    :binary(:move, :register(:b), :place(:sp_low)),
+  ]
   behavior = each(Unary.all.map(operation => Behavior.unary(operation, :register(:a))) + others)
   expect_words_to_match(family_for(behavior), every_a([0x5a]))
 }

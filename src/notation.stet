@@ -134,7 +134,7 @@ fn place_bytes(places: [Place]) -> List<Text> {
   var fields = List<Text>()
   for place in places {
     match place {
-      :register(_) | :memory(:pair(_)) => {}
+      :register(_) | :sp_low | :memory(:pair(_)) => {}
       :field(field) => fields.push_unique("{place_name(place)} in bits {2 * field + 1}-{2 * field}")
       :memory(:absolute(order, _)) => return word_bytes(order)
       :memory(
@@ -171,6 +171,7 @@ fn place_name(place: Place) -> Text {
     :register(register) => register.label
     :field(field) => "r{field}"
     :memory(address) => "[{address_name(address)}]"
+    :sp_low => "SPL"
   }
 }
 
@@ -231,12 +232,27 @@ fn jumping(target: Target) -> Text {
   }
 }
 
+// Returns the register that it goes by, and the byte that this points at.
+fn stack_names(stack: Stack) -> (Str, Str) {
+  if stack.is_in_page { ("SPL", "[0100+SPL]") } else { ("SP", "[SP]") }
+}
+
 fn pushing(stack: Stack, value: Str) -> Text {
-  if stack is :full { "SP ← SP - 1; [SP] ← {value}" } else { "[SP] ← {value}; SP ← SP - 1" }
+  (sp, byte) = stack_names(stack)
+  if stack.is_full {
+    "{sp} ← {sp} - 1; {byte} ← {value}"
+  } else {
+    "{byte} ← {value}; {sp} ← {sp} - 1"
+  }
 }
 
 fn popping(stack: Stack, place: Str) -> Text {
-  if stack is :full { "{place} ← [SP]; SP ← SP + 1" } else { "SP ← SP + 1; {place} ← [SP]" }
+  (sp, byte) = stack_names(stack)
+  if stack.is_full {
+    "{place} ← {byte}; {sp} ← {sp} + 1"
+  } else {
+    "{sp} ← {sp} + 1; {place} ← {byte}"
+  }
 }
 
 // Returns a mnemonic's suffix, and the test that it stands for.

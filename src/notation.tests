@@ -42,6 +42,8 @@ test "jumps and the stack" {
   expect words(:jump(:flag(:c, false), :relative_to_next), 2)
     == "JMP.NC next+d | if C = 0: PC ← next+d | d"
   expect words(:push(:b, :empty), 1) == "PUSH B | [SP] ← B; SP ← SP - 1 | "
+  expect meaning(:pop(:a, :empty_in_page)) == "SPL ← SPL + 1; A ← [0100+SPL]"
+  expect words(:binary(:move, :sp_low, :place(:register(:x))), 1) == "MOV SPL, X | SPL ← X | "
   expect meaning(:call(:always, :absolute(:low_first), :full, :low_first))
     == "SP ← SP - 1; [SP] ← high byte of next; SP ← SP - 1; [SP] ← low byte of next; PC ← nn"
   expect meaning(:come_back(:less, :empty, :high_first))
@@ -153,6 +155,8 @@ test "every form's name means what its operation says" {
       [""]
     }
 
-    expect orders.any(order => matches(operation, guard + usual + order))
+    expect orders.any(
+      order => matches(operation.replace("[0100+SPL]", "[SP]"), guard + usual + order)
+    )
   }
 }

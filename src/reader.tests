@@ -8,6 +8,7 @@ pub const conventions: List<Text> = [
   "Opcodes, addresses and the values in registers and memory are in hexadecimal.",
   "Bytes wrap at 8 bits, and addresses and other words at 16.",
   "`XY` is a pair of them, with the high byte first.",
+  "| `SPL` | The low byte of SP. It wraps like any byte, and changing it leaves the high byte alone. |",
   "| `k` | A constant byte in the instruction |",
   "| `n`, `nn` | An unsigned byte, or a word, in the instruction |",
   "| `d` | A signed byte in the instruction |",
@@ -77,7 +78,7 @@ pub fn Description.follow(self, before: State) -> List<Outcome> {
   var paper = Paper.new(before, @bytes)
   (steps, pointer_order) = @operation.cut_text(", with the pointer's ")
   paper.pointer_order = pointer_order.map(order => "{order}")
-  paper.steps_stack = steps.contains("[SP]")
+  paper.steps_stack = steps.contains("[SP]") or steps.contains("+SPL]")
   paper.perform(steps)
   most_choices = @flag_effects.map(choices => choices.size).max() else panic("there are flags")
   List.filled_by(most_choices, n => {
@@ -207,6 +208,10 @@ fn Paper.assign(edit self, place: Str, worked: Worked) {
       @registers.sp = u16.wrap(value)
       if not @steps_stack { @result = Worked { value, is_word: true } }
     }
+    "SPL" => {
+      @registers.sp = u16(Int(@registers.sp) / 256 * 256 + value.floor_mod(256))
+      if not @steps_stack { @result = worked }
+    }
     "PC" => @registers.pc = u16.wrap(value)
     "low byte of PC" => @registers.pc = u16(pc / 256 * 256 + value)
     "high byte of PC" => @registers.pc = u16(value * 256 + pc % 256)
@@ -283,7 +288,7 @@ fn Paper.term(self, text: Str) -> Int {
 
   if text.starts_with("[") or text.starts_with("r") { return @read(@locate(text)) }
   if text.cut('+') is (left, some(right)) { return @term(left) + @term(right) }
-  if text.to_int() is some(value) { return value }
+  if text.parse_digits(16) is some(value) and text.bytes[0].is_digit() { return Int(value) }
   if @operands.get(text) is some(value) { return value }
   if flag_names.find_where(name => name == text) is some(i) {
     return if @registers.flags[i] { 1 } else { 0 }
@@ -298,6 +303,7 @@ fn Paper.term(self, text: Str) -> Int {
 
   match text {
     "SP" => Int(@registers.sp)
+    "SPL" => Int(@registers.sp) % 256
     "(1-C)" => 1 - @term("C")
     "low byte of next" => @term("next") % 256
     "high byte of next" => @term("next") / 256

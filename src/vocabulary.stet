@@ -18,6 +18,8 @@ fn behaviors() -> List<Behavior> {
   for pair in pairs() { all.extend([:increment_pair(pair), :decrement_pair(pair)]) }
   for register in Register.all {
     for stack in Stack.all { all.extend([:push(register, stack), :pop(register, stack)]) }
+    place = Place.register(register)
+    all.extend([:binary(:move, :sp_low, :place(place)), :binary(:move, place, :place(:sp_low))])
   }
 
   all + calculations() + jumps() + word_operations()
@@ -159,9 +161,9 @@ fn conditions() -> List<Condition> {
 }
 
 table operand_bytes(place: Place) -> Int {
-  :register(_) or :memory(:pair(_)) => 0
-  :memory(:absolute(_, _))          => 2
-  else                              => 1
+  :register(_) or :sp_low or :memory(:pair(_)) => 0
+  :memory(:absolute(_, _))                     => 2
+  else                                         => 1
 }
 
 table target_bytes(target: Target) -> Int {
