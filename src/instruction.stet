@@ -79,6 +79,10 @@ pub type Behavior =
   | move_word(to: WordPlace, from: WordPlace, added: Adjustment)
   | increment_sp
   | decrement_sp
+  // These are cases of their own since saved tables list a call's and a return's values by
+  // position.
+  | call_less_one(condition: Condition, target: Target, stack: Stack, order: ByteOrder)
+  | come_back_plus_one(condition: Condition, stack: Stack, order: ByteOrder)
 
 // The address of its operand in memory, if it has one.
 pub fn Behavior.address(self) -> Address? {
@@ -154,17 +158,20 @@ pub fn Form.perform(self, state: State) -> (Effect, Calculation) {
       effect.registers.set(counter, calculation.value)
       if calculation.value != 0 { effect.registers.pc = target.resolve(state, next) }
     }
-    :call(condition, target, stack, order) => if condition.holds(before) {
-      (first, second) = order.split(next)
-      effect.push(stack, second)
-      effect.push(stack, first)
-      effect.registers.pc = target.resolve(state, next)
-    }
-    :come_back(condition, stack, order) => if condition.holds(before) {
-      first = effect.pop(stack, state.memory)
-      second = effect.pop(stack, state.memory)
-      effect.registers.pc = order.join(first, second)
-    }
+    :call(condition, target, stack, order)
+      | :call_less_one(condition, target, stack, order) => if condition.holds(before) {
+        (first, second) = order.split(if @behavior is :call(_, _, _, _) { next } else { next -% 1 })
+        effect.push(stack, second)
+        effect.push(stack, first)
+        effect.registers.pc = target.resolve(state, next)
+      }
+    :come_back(condition, stack, order)
+      | :come_back_plus_one(condition, stack, order) => if condition.holds(before) {
+        first = effect.pop(stack, state.memory)
+        second = effect.pop(stack, state.memory)
+        effect.registers.pc = order.join(first, second)
+        if @behavior is :come_back_plus_one(_, _, _) { effect.registers.pc +%= 1 }
+      }
   }
 
   (effect, calculation)

@@ -102,9 +102,14 @@ test "a stack in one page wraps there, and leaves SP's high byte alone" {
 }
 
 test "a return undoes a call" (state: State, stack: Stack, order: ByteOrder) {
-  (called, _) = Form { behavior: :call(:always, :pair(xy), stack, order), length: 1 }.perform(state)
+  (call, come_back) = each(
+    (Behavior.call(:always, :pair(xy), stack, order), Behavior.come_back(:always, stack, order)),
+    (:call_less_one(:always, :pair(xy), stack, order), :come_back_plus_one(:always, stack, order)),
+  )
+
+  (called, _) = Form { behavior: call, length: 1 }.perform(state)
   var inside = State { registers: called.registers, memory: state.memory }
   for write in called.outcome().writes { inside.memory.write(write.address, write.value) }
-  (back, _) = Form { behavior: :come_back(:always, stack, order), length: 1 }.perform(inside)
+  (back, _) = Form { behavior: come_back, length: 1 }.perform(inside)
   expect back.registers == Registers { ..state.registers, pc: state.registers.pc +% 1 }
 }

@@ -115,6 +115,22 @@ test "of two synonyms, the one that's preferred is the description" {
   equal: [FlagRule; 4] = [:zero, :unchanged, :unchanged, :unchanged]
   rotation = Behavior.unary(:rotate_right_through_carry, byte)
   (hidden, preferred) = each(
+    (
+      planted(:call_less_one(:always, :pair(xy), :full, :low_first), 2, kept),
+      planted(:call(:always, :pair(xy), :full, :low_first), 1, kept),
+    ),
+    (
+      planted(:call_less_one(:always, :pair_offset(xy), :full_in_page, :low_first), 3, kept),
+      planted(:call(:always, :pair_offset(xy), :full_in_page, :low_first), 2, kept),
+    ),
+    (
+      planted(:call_less_one(:always, :relative_to_next, :full, :low_first), 3, kept),
+      planted(:call_less_one(:always, :relative_to_next, :full, :low_first), 3, kept),
+    ),
+    (
+      planted(:call_less_one(:less, :pair(xy), :full, :low_first), 2, kept),
+      planted(:call_less_one(:less, :pair(xy), :full, :low_first), 2, kept),
+    ),
     (planted(:load_pair(yx, :low_first), 3, kept), planted(:load_pair(xy, :high_first), 3, kept)),
     (
       planted(:move_word(:pair(yx), reversed, 0), 2, zero),

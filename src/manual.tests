@@ -214,6 +214,30 @@ test "a jump's words allow for what the instruction itself changes" {
   expect_words_to_match(family_for(behavior), states)
 }
 
+// Every address is made of the same few bytes. So it's at the edge of a page, and reads and writes
+// often land on one another or on the instruction.
+fn crowded_state(edit rng: Rng) -> State {
+  bytes = List.filled_by(15, _ => [u8(0), 0, 1, 1, 0xfe, 0xff, 0xff][rng.below(7)])
+  var registers = machine.Registers {
+    sp: machine.word(bytes[4], bytes[5]),
+    pc: machine.word(bytes[6], bytes[7]),
+  }
+
+  registers.general.copy_from(bytes[..4])
+  for edit flag in registers.flags { flag = rng.chance(0.5) }
+  State { registers, memory: machine.Memory { pattern: bytes[8..] } }
+}
+
+test "the words hold where a pointer, a word or the stack wraps or overlaps the instruction" {
+  set_time_limit(120s)
+  part = each(0..4)
+  var rng = random.new(part)
+  for i in part * 5..vocabulary.families.size by 20 {
+    family = Family.of(vocabulary.families[i].first_member())
+    expect_words_to_match(family, List.filled_by(32, _ => crowded_state(edit rng)))
+  }
+}
+
 test "the legend gives the conventions that the reader goes by" {
   for convention in reader.conventions { expect legend.replace("\n", " ").contains(convention) }
 }

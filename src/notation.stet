@@ -36,8 +36,9 @@ fn syntax(behavior: Behavior) -> Text {
     :decrement_sp => "DEC SP"
     :jump(condition, target) => "JMP{suffix(condition)} {target_name(target)}"
     :count_down(counter, target) => "DJNZ {counter.label}, {target_name(target)}"
-    :call(condition, target, _, _) => "CALL{suffix(condition)} {target_name(target)}"
-    :come_back(condition, _, _) => "RET{suffix(condition)}"
+    :call(condition, target, _, _) | :call_less_one(condition, target, _, _) =>
+      "CALL{suffix(condition)} {target_name(target)}"
+    :come_back(condition, _, _) | :come_back_plus_one(condition, _, _) => "RET{suffix(condition)}"
   }
 }
 
@@ -76,11 +77,12 @@ fn operation_steps(behavior: Behavior) -> Text {
       when = if counts_target { " as it was" } else { "" }
       "{counter.label} ← {counter.label} - 1; if {counter.label} ≠ 0: {jumping(target)}{when}"
     }
-    :call(condition, target, stack, order) => {
+    :call(condition, target, stack, order) | :call_less_one(condition, target, stack, order) => {
       (first, second) = halves(order)
+      back = if behavior is :call(_, _, _, _) { "next" } else { "(next - 1)" }
       provided(
         condition,
-        "{pushing(stack, "{second} byte of next")}; {pushing(stack, "{first} byte of next")}; {jumping(target)}",
+        "{pushing(stack, "{second} byte of {back}")}; {pushing(stack, "{first} byte of {back}")}; {jumping(target)}",
       )
     }
     :come_back(condition, stack, order) => {
@@ -90,6 +92,8 @@ fn operation_steps(behavior: Behavior) -> Text {
         "{popping(stack, "{first} byte of PC")}; {popping(stack, "{second} byte of PC")}",
       )
     }
+    :come_back_plus_one(condition, stack, order) =>
+      "{operation_steps(:come_back(condition, stack, order))}; PC ← PC + 1"
   }
 }
 
@@ -121,9 +125,12 @@ pub fn operand_bytes(form: Form) -> List<Text> {
     } else {
       []
     }
-    :jump(_, target) | :count_down(_, target) | :call(_, target, _, _) => target_bytes(target)
+    :jump(_, target)
+      | :count_down(_, target)
+      | :call(_, target, _, _)
+      | :call_less_one(_, target, _, _) => target_bytes(target)
     :nothing | :halt | :increment_pair(_) | :decrement_pair(_) | :increment_sp | :decrement_sp => []
-    :push(_, _) | :pop(_, _) | :come_back(_, _, _) => []
+    :push(_, _) | :pop(_, _) | :come_back(_, _, _) | :come_back_plus_one(_, _, _) => []
   }
 
   held.grow_to(form.length - 1, "ignored")

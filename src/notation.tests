@@ -44,6 +44,10 @@ test "jumps and the stack" {
   expect words(:push(:b, :empty), 1) == "PUSH B | [SP] ← B; SP ← SP - 1 | "
   expect meaning(:pop(:a, :empty_in_page)) == "SPL ← SPL + 1; A ← [0100+SPL]"
   expect words(:binary(:move, :sp_low, :place(:register(:x))), 1) == "MOV SPL, X | SPL ← X | "
+  expect meaning(:call_less_one(:always, :absolute(:low_first), :empty_in_page, :low_first))
+    == "[0100+SPL] ← high byte of (next - 1); SPL ← SPL - 1; [0100+SPL] ← low byte of (next - 1); SPL ← SPL - 1; PC ← nn"
+  expect meaning(:come_back_plus_one(:flag(:z, true), :full, :low_first))
+    == "if Z = 1: low byte of PC ← [SP]; SP ← SP + 1; high byte of PC ← [SP]; SP ← SP + 1; PC ← PC + 1"
   expect meaning(:call(:always, :absolute(:low_first), :full, :low_first))
     == "SP ← SP - 1; [SP] ← high byte of next; SP ← SP - 1; [SP] ← low byte of next; PC ← nn"
   expect meaning(:come_back(:less, :empty, :high_first))
@@ -149,14 +153,13 @@ test "every form's name means what its operation says" {
     expect heading.contains("(zp ") == (pointer_order is some("low byte first" | "high byte first"))
     expect operation.starts_with("if ") == (suffix is not none)
     guard: Text = if suffix is some(letters) { "if {usual_condition(letters)}: " } else { "" }
+    plain = operation.replace("[0100+SPL]", "[SP]").replace("(next - 1)", "next")
     orders: List<Text> = if heading.contains("word [") {
       [", low byte first", ", high byte first"]
     } else {
       [""]
     }
 
-    expect orders.any(
-      order => matches(operation.replace("[0100+SPL]", "[SP]"), guard + usual + order)
-    )
+    expect orders.any(order => matches(plain, guard + usual + order))
   }
 }

@@ -305,8 +305,11 @@ fn Paper.term(self, text: Str) -> Int {
     "SP" => Int(@registers.sp)
     "SPL" => Int(@registers.sp) % 256
     "(1-C)" => 1 - @term("C")
+    "PC" => Int(@registers.pc)
     "low byte of next" => @term("next") % 256
     "high byte of next" => @term("next") / 256
+    "low byte of (next - 1)" => (@term("next") + 65535) % 256
+    "high byte of (next - 1)" => (@term("next") + 65535) % 65536 / 256
     else => @read(@locate(text))
   }
 }
@@ -321,6 +324,7 @@ fn is_low_first(order: Str) -> Bool {
 }
 
 fn Paper.work_out(self, formula: Str) -> Worked {
+  if formula.contains(" byte of ") { return Worked { value: @term(formula) } }
   for (operator, sign) in [(" + ", 1), (" - ", -1)] {
     if not formula.contains(operator) { continue }
     terms = parts(formula.replace("(1 - C)", "(1-C)"), operator).map(text => @term(text))

@@ -98,8 +98,16 @@ fn jumps() -> List<Behavior> {
     for target in destinations { all.push(:jump(condition, target)) }
     for stack in Stack.all {
       for order in ByteOrder.all {
-        all.push(:come_back(condition, stack, order))
-        for target in destinations { all.push(:call(condition, target, stack, order)) }
+        all.extend([
+          :come_back(condition, stack, order),
+          :come_back_plus_one(condition, stack, order),
+        ])
+        for target in destinations {
+          all.extend([
+            :call(condition, target, stack, order),
+            :call_less_one(condition, target, stack, order),
+          ])
+        }
       }
     }
   }
@@ -184,9 +192,12 @@ fn shortest_length(behavior: Behavior) -> Int {
     } else {
       0
     }
-    :jump(_, target) | :count_down(_, target) | :call(_, target, _, _) => target_bytes(target)
+    :jump(_, target)
+      | :count_down(_, target)
+      | :call(_, target, _, _)
+      | :call_less_one(_, target, _, _) => target_bytes(target)
     :nothing | :halt | :increment_pair(_) | :decrement_pair(_) | :increment_sp | :decrement_sp => 0
-    :push(_, _) | :pop(_, _) | :come_back(_, _, _) => 0
+    :push(_, _) | :pop(_, _) | :come_back(_, _, _) | :come_back_plus_one(_, _, _) => 0
   }
 }
 
@@ -194,10 +205,16 @@ fn shortest_length(behavior: Behavior) -> Int {
 // bytes at its end. It's taken to have none.
 pub fn shows_length(behavior: Behavior) -> Bool {
   match behavior {
-    :halt | :come_back(:always, _, _) => false
+    :halt | :come_back(:always, _, _) | :come_back_plus_one(:always, _, _) => false
     :jump(:always, target) => target is :relative_to_next
     else => true
   }
+}
+
+fn may_have_unused_bytes(behavior: Behavior) -> Bool {
+  // With one, it would push just what the plain call does that's a byte shorter.
+  if behavior is :call_less_one(:always, target, _, _) { return target is :relative_to_next }
+  shows_length(behavior)
 }
 
 const fixed_rules = RuleSet.of([:unchanged, :cleared, :set, :toggled])
@@ -280,7 +297,7 @@ fn with_one_of(needed: RuleSet, take rule_sets: [RuleSet; 4]) -> List<[RuleSet; 
 
 fn families_of(behavior: Behavior) -> List<Family> {
   shortest = shortest_length(behavior)
-  longest = if shows_length(behavior) { 3 } else { shortest }
+  longest = if may_have_unused_bytes(behavior) { 3 } else { shortest }
   choices = rule_choices(behavior)
   var all = List<Family>()
   for length in shortest..=longest {

@@ -77,7 +77,7 @@ test "a binary operation offers each distinct flag rule once" {
 }
 
 test "the vocabulary's size" {
-  expect (families.size, families.sum(family => family.size())) == (49_525, 155_432_224)
+  expect (families.size, families.sum(family => family.size())) == (59_141, 157_893_920)
 }
 
 // The first vocabulary is the one from before pointers, words and one-page stacks.
