@@ -42,6 +42,9 @@ pub data Calculation {
   overflow: Bool = false,
   is_word_zero: Bool = false,
   is_word_negative: Bool = false,
+  sign_changed: Bool = false,  // These two are only worked out for a shift or a rotation.
+  sign_differs: Bool = false,
+  tested_byte: u8 = 0,  // The byte of memory in a bit test.
 }
 
 pub inline fn Binary.calculate(self, left: u8, right: u8, carry: Bool) -> Calculation {
@@ -65,12 +68,13 @@ pub inline fn Unary.calculate(self, value: u8, carry: Bool) -> Calculation {
     :decrement => difference(value, 1, false)
     :invert => Calculation { value: ~value }
     :negate => difference(0, value, false)
-    :shift_left => sum(value, value, false)
+    :shift_left => shifted(value, sum(value, value, false))
     :shift_right => shifted_right(value, false)
     :shift_right_signed => shifted_right(value, value >= 0x80)
-    :rotate_left => Calculation { value: value.rotate_left(1), carry: value >= 0x80 }
+    :rotate_left =>
+      shifted(value, Calculation { value: value.rotate_left(1), carry: value >= 0x80 })
     :rotate_right => shifted_right(value, (value & 1) == 1)
-    :rotate_left_through_carry => sum(value, value, carry)
+    :rotate_left_through_carry => shifted(value, sum(value, value, carry))
     :rotate_right_through_carry => shifted_right(value, carry)
     :swap_nibbles => Calculation { value: value.rotate_left(4) }
     :inspect => Calculation { value }
@@ -94,7 +98,16 @@ inline fn difference(left: u8, right: u8, borrow: Bool) -> Calculation {
 }
 
 inline fn shifted_right(value: u8, top_bit: Bool) -> Calculation {
-  Calculation { value: (value >> 1) | if top_bit { 0x80 } else { 0 }, carry: (value & 1) == 1 }
+  moved = (value >> 1) | if top_bit { 0x80 } else { 0 }
+  shifted(value, Calculation { value: moved, carry: (value & 1) == 1 })
+}
+
+inline fn shifted(before: u8, after: Calculation) -> Calculation {
+  Calculation {
+    ..after,
+    sign_changed: (before ^ after.value) >= 0x80,
+    sign_differs: (after.value >= 0x80) != after.carry,
+  }
 }
 
 pub type FlagRule =
@@ -111,6 +124,10 @@ pub type FlagRule =
   | overflow
   | word_zero
   | word_negative
+  | sign_changed
+  | sign_differs_from_carry
+  | memory_bit_7
+  | memory_bit_6
 
 // A set of flag rules, with a bit for each in the order above.
 pub data RuleSet { bits: u32 } where bits < 1 << FlagRule.all.size
@@ -161,7 +178,11 @@ pub inline fn rules_that_set(was_set: Bool, calculation: Calculation) -> RuleSet
       | bit(:half_carry, calculation.half_carry)
       | bit(:overflow, calculation.overflow)
       | bit(:word_zero, calculation.is_word_zero)
-      | bit(:word_negative, calculation.is_word_negative),
+      | bit(:word_negative, calculation.is_word_negative)
+      | bit(:sign_changed, calculation.sign_changed)
+      | bit(:sign_differs_from_carry, calculation.sign_differs)
+      | bit(:memory_bit_7, (calculation.tested_byte & 0x80) != 0)
+      | bit(:memory_bit_6, (calculation.tested_byte & 0x40) != 0),
   }
 }
 

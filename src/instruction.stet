@@ -124,6 +124,10 @@ pub fn Form.perform(self, state: State) -> (Effect, Calculation) {
     :halt => effect.registers.pc = before.pc
     :binary(operation, to, from) => {
       calculation = operation.calculate(to.read(state), from.read(state), before.flag(:c))
+      if operation is :test_bits and @behavior.address() is some(address) {
+        calculation.tested_byte = state.memory.read(address.resolve(state))
+      }
+
       if operation.stores { effect.store(to, calculation.value, state) }
     }
     :unary(operation, place) => {

@@ -114,7 +114,23 @@ test "of two synonyms, the one that's preferred is the description" {
   (byte, a) = (Place.memory(:pointer_plus(:low_first, :y)), Place.register(:a))
   equal: [FlagRule; 4] = [:zero, :unchanged, :unchanged, :unchanged]
   rotation = Behavior.unary(:rotate_right_through_carry, byte)
+  bit_test = Behavior.binary(:test_bits, :register(:b), :place(byte))
+  bits: [FlagRule; 4] = [:unchanged, :memory_bit_7, :unchanged, :memory_bit_6]
   (hidden, preferred) = each(
+    (planted(bit_test, 2, [:memory_bit_7; 4]), planted(:unary(:inspect, byte), 2, [:negative; 4])),
+    (planted(bit_test, 2, bits), planted(:binary(:test_bits, a, :place(byte)), 2, bits)),
+    (
+      planted(:binary(:test_bits, byte, :second_byte), 3, bits),
+      planted(:binary(:test_bits, a, :place(byte)), 3, bits),
+    ),
+    (
+      planted(:unary(:shift_left, a), 1, [:sign_changed; 4]),
+      planted(:unary(:shift_left, a), 1, [:overflow; 4]),
+    ),
+    (
+      planted(:unary(:shift_right, a), 1, [:sign_differs_from_carry; 4]),
+      planted(:unary(:shift_right, a), 1, [:carry; 4]),
+    ),
     (
       planted(:call_less_one(:always, :pair(xy), :full, :low_first), 2, kept),
       planted(:call(:always, :pair(xy), :full, :low_first), 1, kept),

@@ -32,6 +32,8 @@ stack that goes with a pop, don't count. Bit 15 of a pair is bit 7 of the regist
 A flag that's described by a test, such as "result is zero", is set if that's true and cleared if it
 isn't. A subtraction's carry is its borrow, and a shift's or a rotation's is the bit that left the end.
 The half carry is the one between bits 3 and 4. A left shift overflows if bit 7 changes.
+"Carry" is always the operation's own, and not what flag C held. "Bit 7 changed" compares the result
+with the byte that was shifted or rotated. A bit test's "memory byte" is its operand in square brackets.
 
 Each page ends with the observations that ruled candidates out. If several groups of candidates
 survive, or a flag has several rules, every combination shown fits what was seen.

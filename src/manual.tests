@@ -1,7 +1,7 @@
 import random { Rng }
-import ./arithmetic { Binary, Unary }
+import ./arithmetic { Binary, RuleSet, Unary }
 import ./experiment
-import ./instruction { Behavior, ByteOrder, Instruction, Pair, Stack, WordPlace }
+import ./instruction { Behavior, ByteOrder, Instruction, Pair, Place, Stack, WordPlace }
 import ./learner
 import ./machine { State }
 import ./processor { Processor }
@@ -129,10 +129,11 @@ test "every form in the vocabulary does what its words say" {
   }
 }
 
-// The vocabulary's first family for a behavior offers every rule for at least one flag.
+// Each flag is given every rule that the vocabulary has for the behavior.
 fn family_for(behavior: Behavior) -> Family {
-  vocabulary.families.first_where(family => family.form.behavior == behavior)
-    else panic("it's in the vocabulary")
+  families = vocabulary.families.filter(family => family.form.behavior == behavior)
+  rules = families.flat_map(family => family.rule_sets.flat_map(set => set.rules()))
+  Family { form: families[0].form, rule_sets: [RuleSet.of(rules); 4] }
 }
 
 // Every value of A, which SP and the stack hold too, with each of these in B and the flags both
@@ -161,6 +162,15 @@ test "every flag rule of an operation on one byte does what its words say, for e
 test "every flag rule of an operation on two bytes does what its words say" {
   behavior = Behavior.binary(each(Binary.all), :register(:a), :place(:register(:b)))
   expect_words_to_match(family_for(behavior), every_a([0, 1, 0x0f, 0x10, 0x5a, 0x7f, 0x80, 0xff]))
+}
+
+test "every flag rule of a bit test of memory does what its words say" {
+  byte = Place.memory(:zero_page(none))
+  behavior = each(
+    Behavior.binary(:test_bits, :register(:b), :place(byte)),
+    :binary(:test_bits, byte, :second_byte),
+  )
+  expect_words_to_match(family_for(behavior), every_a([0, 0x40, 0x80, 0xff]))
 }
 
 test "every flag rule of an operation on a word does what its words say" {

@@ -98,19 +98,23 @@ fn operation_steps(behavior: Behavior) -> Text {
 }
 
 pub table flag_effect(rule: FlagRule) -> Str {
-  :unchanged     => "unchanged"
-  :cleared       => "cleared"
-  :set           => "set"
-  :toggled       => "inverted"
-  :zero          => "result is zero"
-  :negative      => "bit 7 of result"
-  :even_parity   => "result has even parity"
-  :carry         => "carry"
-  :no_carry      => "no carry"
-  :half_carry    => "half carry"
-  :overflow      => "signed overflow"
-  :word_zero     => "all 16 bits of result are zero"
-  :word_negative => "bit 15 of result"
+  :unchanged               => "unchanged"
+  :cleared                 => "cleared"
+  :set                     => "set"
+  :toggled                 => "inverted"
+  :zero                    => "result is zero"
+  :negative                => "bit 7 of result"
+  :even_parity             => "result has even parity"
+  :carry                   => "carry"
+  :no_carry                => "no carry"
+  :half_carry              => "half carry"
+  :overflow                => "signed overflow"
+  :word_zero               => "all 16 bits of result are zero"
+  :word_negative           => "bit 15 of result"
+  :sign_changed            => "bit 7 changed"
+  :sign_differs_from_carry => "bit 7 of result differs from carry"
+  :memory_bit_7            => "bit 7 of memory byte"
+  :memory_bit_6            => "bit 6 of memory byte"
 }
 
 // What each byte after the opcode holds.

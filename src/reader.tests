@@ -34,6 +34,9 @@ pub const conventions: List<Text> = [
   "A subtraction's carry is its borrow, and a shift's or a rotation's is the bit that left the end.",
   "The half carry is the one between bits 3 and 4.",
   "A left shift overflows if bit 7 changes.",
+  `"Carry" is always the operation's own, and not what flag C held.`,
+  `"Bit 7 changed" compares the result with the byte that was shifted or rotated.`,
+  `A bit test's "memory byte" is its operand in square brackets.`,
 ]
 
 const register_names: List<Text> = ["A", "B", "X", "Y"]
@@ -113,6 +116,8 @@ data Worked {
   carry: Bool? = none,
   half_carry: Bool? = none,
   overflow: Bool? = none,
+  shifted: Int? = none,
+  memory_byte: Int? = none,
 }
 
 type Location = register(Int) | memory(Int)
@@ -174,7 +179,9 @@ fn Paper.perform(edit self, steps: Str) {
   if step == "PC stays where it is" {
     @registers.pc = @before.registers.pc
   } else if step.strip_suffix(", for the flags alone") is some(formula) {
-    @result = @work_out(formula)
+    operand = parts(formula, " and ").first_where(part => part.starts_with("["))
+    memory_byte = if formula.contains(" and ") { operand.map(name => @term(name)) } else { none }
+    @result = Worked { ..@work_out(formula), memory_byte }
   } else if step.cut_text(" ↔ ") is (left, some(right)) {
     (first, second) = (@locate(left), @locate(right))
     (first_value, second_value) = (@read(first), @read(second))
@@ -380,11 +387,12 @@ fn shifted_left(byte: Int, bit: Int) -> Worked {
     carry: byte >= 128,
     half_carry: byte % 16 >= 8,
     overflow: byte / 128 != byte / 64 % 2,
+    shifted: byte,
   }
 }
 
 fn shifted_right(byte: Int, bit: Int) -> Worked {
-  Worked { value: bit * 128 + byte / 2, carry: byte % 2 == 1 }
+  Worked { value: bit * 128 + byte / 2, carry: byte % 2 == 1, shifted: byte }
 }
 
 fn Paper.flag_after(self, flag: Int, effect: Str) -> Bool {
@@ -416,6 +424,10 @@ fn Worked.test(self, effect: Str) -> Bool? {
     "no carry" => not try @carry
     "half carry" => @half_carry
     "signed overflow" => @overflow
+    "bit 7 changed" => (try @shifted) / 128 != byte / 128
+    "bit 7 of result differs from carry" => (byte >= 128) != try @carry
+    "bit 7 of memory byte" => (try @memory_byte) >= 128
+    "bit 6 of memory byte" => (try @memory_byte) % 128 >= 64
     else => none
   }
 }

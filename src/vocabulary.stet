@@ -218,25 +218,39 @@ fn may_have_unused_bytes(behavior: Behavior) -> Bool {
 }
 
 const fixed_rules = RuleSet.of([:unchanged, :cleared, :set, :toggled])
+const sign_rules = RuleSet.of([:sign_changed, :sign_differs_from_carry])
+const memory_rules = RuleSet.of([:memory_bit_7, :memory_bit_6])
 
 // The rules by which a flag may follow the calculation, less those that would repeat another rule.
 fn derived_rules(behavior: Behavior) -> RuleSet {
   of_value = RuleSet.of([:zero, :negative, :even_parity])
   of_word = RuleSet.of([:word_zero, :word_negative])
-  of_shift = of_value.union(RuleSet.of([:carry, :no_carry]))
-  of_sum = of_shift.union(RuleSet.of([:half_carry, :overflow]))
+  of_carry = of_value.union(RuleSet.of([:carry, :no_carry]))
+  of_shift = of_carry.union(sign_rules)
+  of_sum = of_carry.union(RuleSet.of([:half_carry, :overflow]))
   match behavior {
+    :binary(:test_bits, _, _) if behavior.address() is not none => of_value.union(memory_rules)
     :binary(:move | :bit_and | :bit_or | :bit_xor | :test_bits, _, _) => of_value
     :binary(_, _, _) => of_sum
     :unary(operation, _) => match operation {
       :clear => RuleSet.of([])
       :invert | :swap_nibbles | :inspect => of_value
-      :decrement | :shift_left | :rotate_left_through_carry => of_sum
-      :shift_right_signed | :rotate_left | :rotate_right_through_carry => of_shift
-      :increment => of_sum.without(:carry)         // It carries just when the result is zero.
-      :negate => of_sum.without(:no_carry)         // It borrows unless the result is zero.
-      :shift_right => of_shift.without(:negative)  // Its result is never negative.
-      :rotate_right => of_shift.without(:carry)    // The bit that left is the result's sign.
+      :decrement => of_sum
+      :increment => of_sum.without(:carry)  // It carries just when the result is zero.
+      :negate => of_sum.without(:no_carry)  // It borrows unless the result is zero.
+
+      // Going left, bit 7 is the one that leaves. So both sign rules say the same, as overflow
+      // does.
+      :shift_left | :rotate_left_through_carry => of_sum
+      :rotate_left => of_shift.without(:sign_differs_from_carry)
+
+      // Its result is never negative.
+      :shift_right => of_shift.without(:negative).without(:sign_differs_from_carry)
+      :shift_right_signed => of_shift.without(:sign_changed)
+
+      // The bit that left is the result's sign.
+      :rotate_right => of_shift.without(:carry).without(:sign_differs_from_carry)
+      :rotate_right_through_carry => of_shift
     }
     :pop(_, _) | :count_down(_, _) => of_value
     :load_pair(_, _) | :load_sp(_) | :move_word(_, _, _) => of_word
@@ -251,6 +265,11 @@ fn needed_rules(behavior: Behavior) -> RuleSet? {
   match behavior {
     // A test for equality is the same from either side.
     :binary(:compare, to, :place(_)) if is_later_place(to) => derived.without(:zero)
+
+    // If the flags only copy bits of memory, the other operand doesn't matter, so A stands for them
+    // all. Bit 7 by itself is left to `TST`.
+    :binary(:test_bits, :register(:a), _) => derived.without(:memory_bit_7)
+    :binary(:test_bits, _, _) => derived.minus(memory_rules)
 
     // A comparison that no flag follows is just `nothing`.
     :binary(operation, _, _) if not operation.stores => derived
@@ -273,10 +292,15 @@ fn is_later_place(place: Place) -> Bool {
 
 // The rules on offer for Z, N, C and V, in each of the behavior's families.
 fn rule_choices(behavior: Behavior) -> List<[RuleSet; 4]> {
-  var rule_sets = [fixed_rules.union(derived_rules(behavior)); 4]
-  if behavior is :unary(:rotate_right_through_carry, place) and is_later_place(place) {
-    // Bit 7 of its result is C as it was.
-    rule_sets[Int(Flag.c)] = rule_sets[Int(Flag.c)].without(:negative)
+  any_rule = fixed_rules.union(derived_rules(behavior))
+  var rule_sets = [any_rule; 4]
+  if behavior is :unary(:rotate_right_through_carry, place) {
+    // Bit 7 of its result is C as it was. Only the first vocabulary's candidates say it both ways.
+    rule_sets[Int(Flag.c)] = any_rule.without(:negative)
+    if not is_later_place(place) {
+      first: List<[RuleSet; 4]> = [[any_rule.minus(sign_rules); 4]]
+      return first + with_one_of(sign_rules, rule_sets)
+    }
   }
 
   if needed_rules(behavior) is some(needed) { with_one_of(needed, rule_sets) } else { [rule_sets] }

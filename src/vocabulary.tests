@@ -77,7 +77,7 @@ test "a binary operation offers each distinct flag rule once" {
 }
 
 test "the vocabulary's size" {
-  expect (families.size, families.sum(family => family.size())) == (59_141, 157_893_920)
+  expect (families.size, families.sum(family => family.size())) == (59_453, 162_593_926)
 }
 
 // The first vocabulary is the one from before pointers, words and one-page stacks.
