@@ -2,7 +2,7 @@
 import ./bench { Session }
 import ./emulator { Table }
 import ./family { Family }
-import ./machine { Outcome, State, opcode_count }
+import ./machine { Memory, Outcome, State, opcode_count }
 import ./reader { Description, between, cells, is_same_outcome, number }
 import ./verdict { Verdict }
 
@@ -22,7 +22,8 @@ pub fn expect_all_true(manual: Str, table: Table, sessions: [Session]) {
       page.steps += 1
       if session.is_program() { page.was_in_program = true }
       expect_step_described(page, table.opcodes[before.opcode()], before, after)
-      if page.unmatched_rows.first() is some(row) and row[..3] == evidence_of(before, after)[..] {
+      if page.unmatched_rows.first() is some(row) and is_row_of(row, before, after) {
+        expect_row_checkable(page, row, before)
         page.unmatched_rows.remove(0)
       }
     })
@@ -72,7 +73,42 @@ fn expect_step_described(page: Page, verdict: Verdict, before: State, after: Out
   expect families_of(verdict).all(family => family.all_agree(before, after))
 }
 
-// The first three cells of a step's row in the evidence.
+// The address and the value of each byte of memory in a row's "Before".
+fn memory_shown(row: [Text]) -> List<(u16, u8)> {
+  row[1].trim_suffix("`").split_text(" [").list()[1..].map(entry => {
+    (address, some(value)) = entry.cut_text("]=") else panic("what is {entry}?")
+    (u16(hex_number(address)), u8(hex_number(value)))
+  })
+}
+
+fn hex_number(digits: Str) -> Int { digits.parse_digits(16) else panic("what is {digits}?") }
+
+fn is_row_of(row: [Text], before: State, after: Outcome) -> Bool {
+  [code, panel, changes] = evidence_of(before, after) else panic("it has three cells")
+  row[0] == code
+    and row[1].trim_suffix("`").cut_text(" [").0 + "`" == panel
+    and row[2] == changes
+    and memory_shown(row).all(((address, value)) => before.memory.read(address) == value)
+}
+
+// An explained page has to give the same answer from the row alone, whatever the rest of memory
+// holds.
+fn expect_row_checkable(page: Page, row: [Text], before: State) {
+  if page.mark() != "Explained" {
+    expect memory_shown(row) == []
+    return
+  }
+
+  var known = State { registers: before.registers, memory: Memory { pattern: [0x5a, 0xc3, 0x69] } }
+  for i in 0..3 {
+    known.memory.write(before.registers.pc +% u16(i), before.code(u16(i)))
+  }
+
+  for (address, value) in memory_shown(row) { known.memory.write(address, value) }
+  expect page.descriptions[0].follow(known) == page.descriptions[0].follow(before)
+}
+
+// The first three cells of a step's row in the evidence, less the memory that was read.
 fn evidence_of(before: State, after: Outcome) -> List<Text> {
   code = List.filled_by(3, i => before.code(u16(i)).hex(2)).join(" ")
   panel = before.registers.summary()

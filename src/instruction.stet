@@ -181,6 +181,86 @@ pub fn Form.perform(self, state: State) -> (Effect, Calculation) {
   (effect, calculation)
 }
 
+// The addresses that a step reads, apart from fetching the instruction. A pointer's come first.
+pub fn Behavior.reads(self, state: State) -> List<u16> {
+  before = state.registers
+  match self {
+    :binary(operation, to, from) => {
+      source = if from is :place(place) { place.reads(state) } else { [] }
+      (if operation is :move { to.pointer_reads(state) } else { to.reads(state) }) + source
+    }
+    :unary(:clear, place) => place.pointer_reads(state)
+    :unary(_, place) => place.reads(state)
+    :exchange(first, second) => first.reads(state) + second.reads(state)
+    :move_word(to, from, _) => {
+      var all = List<u16>()
+      if to is :memory(address, _) { all = address.pointer_reads(state) }
+      if from is :memory(address, _) {
+        all.append(address.pointer_reads(state))
+        all.extend(span(address.resolve(state)))
+      }
+
+      all
+    }
+    :pop(_, stack) => [stack.top(before.sp)]
+    :come_back(condition, stack, _)
+      | :come_back_plus_one(condition, stack, _) => if condition.holds(before) {
+        [stack.top(before.sp), stack.top(stack.moved(before.sp, 1))]
+      } else {
+        []
+      }
+    :jump(condition, target)
+      | :call(condition, target, _, _)
+      | :call_less_one(condition, target, _, _) => if condition.holds(before) {
+        target.reads(state)
+      } else {
+        []
+      }
+    :count_down(counter, target) => if before.get(counter) != 1 { target.reads(state) } else { [] }
+    :nothing | :halt | :push(_, _) | :load_sp(_) | :load_pair(_, _) => []
+    :increment_pair(_) | :decrement_pair(_) | :increment_sp | :decrement_sp => []
+  }
+}
+
+// What a row of evidence shows is enough to work the step out. No other byte can make a difference.
+pub proof fn reads_are_enough(instruction: Instruction, state: State, other: State) {
+  require other.registers == state.registers
+  require other.code(1) == state.code(1) and other.code(2) == state.code(2)
+  require every address in instruction.form.behavior.reads(state) {
+    other.memory.read(address) == state.memory.read(address)
+  }
+
+  claim instruction.execute(other) == instruction.execute(state)
+}
+
+fn Address.pointer_reads(self, state: State) -> List<u16> {
+  match self {
+    :pointer(_, index) => pointer_span(index, state)
+    :pointer_plus(_, _) => pointer_span(none, state)
+    :absolute(_, _) | :zero_page(_) | :pair(_) | :pair_offset(_) | :stack_offset => []
+  }
+}
+
+fn Place.pointer_reads(self, state: State) -> List<u16> {
+  if self is :memory(address) { address.pointer_reads(state) } else { [] }
+}
+
+fn Place.reads(self, state: State) -> List<u16> {
+  if self is :memory(address) {
+    address.pointer_reads(state) + [address.resolve(state)]
+  } else {
+    []
+  }
+}
+
+fn Target.reads(self, state: State) -> List<u16> {
+  match self {
+    :indirect(order) => span(order.operand(state))
+    :indirect_in_page(order) => span_in_page(order.operand(state))
+    :absolute(_) | :pair(_) | :pair_offset(_) | :relative_to_next | :relative_to_opcode => []
+  }
+}
+
 inline fn ByteOrder.join(self, first: u8, second: u8) -> u16 {
   if self is :low_first { word(second, first) } else { word(first, second) }
 }

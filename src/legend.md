@@ -35,5 +35,7 @@ The half carry is the one between bits 3 and 4. A left shift overflows if bit 7 
 "Carry" is always the operation's own, and not what flag C held. "Bit 7 changed" compares the result
 with the byte that was shifted or rotated. A bit test's "memory byte" is its operand in square brackets.
 
-Each page ends with the observations that ruled candidates out. If several groups of candidates
+Each page ends with the observations that ruled candidates out. On an explained page, "Before" also has
+the memory that the operation reads, a pointer's included: `[0080]=37` is the byte 37 at address 0080.
+"Changes" leaves out a write of the value that was already there. If several groups of candidates
 survive, or a flag has several rules, every combination shown fits what was seen.

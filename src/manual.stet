@@ -1,6 +1,6 @@
 // Writes the reference pages, as one Markdown document.
 import ./family { Family }
-import ./machine { Flag, Register }
+import ./machine { Flag, Register, State }
 import ./notation
 import ./study { Clue, Study }
 import ./trial { Trial }
@@ -98,7 +98,7 @@ fn page(opcode: u8, verdict: Verdict, study: Study, was_withdrawn: Bool) -> Text
     }
   }
 
-  "## Opcode {opcode.hex(2)}\n\n{body}\n{evidence(study.clues)}"
+  "## Opcode {opcode.hex(2)}\n\n{body}\n{evidence(study.clues, verdict)}"
 }
 
 fn alternatives(survivors: Survivors) -> Text {
@@ -135,14 +135,14 @@ fn description(family: Family) -> Text {
     """
 }
 
-fn evidence(clues: [Clue]) -> Text {
+fn evidence(clues: [Clue], verdict: Verdict) -> Text {
   if clues.is_empty() { return "" }
   var text = header(["Bytes at PC", "Before", "Changes", "Candidates left"])
   for clue in clues {
     code = [clue.before.code(0), clue.before.code(1), clue.before.code(2)]
     text.add(row([
       "`{hex_bytes(code)}`",
-      "`{clue.before.registers.summary()}`",
+      "`{shown_state(clue.before, verdict)}`",
       changes(clue),
       clue.survivors_left.with_commas(),
     ]))
@@ -150,6 +150,20 @@ fn evidence(clues: [Clue]) -> Text {
 
   text
 }
+
+// Only an explained opcode has one description to say which bytes of memory matter.
+fn shown_state(state: State, verdict: Verdict) -> Text {
+  var parts: List<Text> = [state.registers.summary()]
+  if verdict is :explained(instruction) {
+    for address in instruction.form.behavior.reads(state) {
+      parts.push_unique(byte_in_memory(address, state.memory.read(address)))
+    }
+  }
+
+  parts.join(" ")
+}
+
+fn byte_in_memory(address: u16, value: u8) -> Text { "[{address.hex(4)}]={value.hex(2)}" }
 
 fn changes(clue: Clue) -> Text {
   (before, after) = (clue.before.registers, clue.after.registers)
@@ -164,7 +178,7 @@ fn changes(clue: Clue) -> Text {
   if after.pc != before.pc { parts.push("PC={after.pc.hex(4)}") }
   if after.flags != before.flags { parts.push("flags={after.flag_letters()}") }
   for write in clue.after.without_idle_writes(clue.before.memory).writes {
-    parts.push("[{write.address.hex(4)}]={write.value.hex(2)}")
+    parts.push(byte_in_memory(write.address, write.value))
   }
 
   if parts.is_empty() { "none" } else { "`{parts.join(" ")}`" }

@@ -1,7 +1,9 @@
 import random { Rng }
 import ./arithmetic { Binary, RuleSet, Unary }
 import ./experiment
-import ./instruction { Behavior, ByteOrder, Instruction, Pair, Place, Stack, WordPlace }
+import ./instruction {
+  Address, Behavior, ByteOrder, Form, Instruction, Pair, Place, Stack, WordPlace,
+}
 import ./learner
 import ./machine { State }
 import ./processor { Processor }
@@ -71,8 +73,50 @@ test "the evidence shows what changed" {
   }
 
   after = machine.Outcome { registers, writes: [machine.Write { address: 9, value: 0xab }] }
-  expect evidence([Clue { before, after, survivors_left: 1234 }]).lines()[2]
+  expect evidence([Clue { before, after, survivors_left: 1234 }], :unexplained).lines()[2]
     == "| `30 01 30` | `A=00 B=00 X=00 Y=00 SP=0000 PC=0000 flags=----` | `X=07 SP=0009 PC=0001 flags=-N-- [0009]=ab` | 1,234 |"
+}
+
+test "an explained page's evidence shows just the memory that its description reads" {
+  var state = State.with_program([0x42, 0xff, 0x12], 0x200) else panic("it fits")
+  state.registers = machine.Registers { general: [1, 2, 0x02, 0x01], sp: 0x77fe, pc: 0x200 }
+  for (address, value) in [(0xff, 0x34), (0, 0x12), (0x1235, 0xaa), (0x1236, 0xbb), (0x1ff, 0xcc)] {
+    state.memory.write(u16(address), u8(value))
+  }
+
+  address = Address.pointer_plus(:low_first, :y)
+  (byte, a) = (Place.memory(address), Place.register(:a))
+  word = WordPlace.memory(address, :high_first)
+  (behavior, shown) = each(
+    (Behavior.binary(:move, a, :place(byte)), " [00ff]=34 [0000]=12 [1235]=aa"),
+    (:binary(:move, byte, :place(a)), " [00ff]=34 [0000]=12"),
+    (:binary(:add, byte, :second_byte), " [00ff]=34 [0000]=12 [1235]=aa"),
+    (:unary(:clear, byte), " [00ff]=34 [0000]=12"),
+    (:unary(:increment, :memory(:pointer(:low_first, :x))), " [0001]=00 [0002]=00 [0000]=12"),
+    (:exchange(a, :memory(:pair(Pair { high: :x, low: :y }))), " [0201]=ff"),
+    (:move_word(:sp, word, 0), " [00ff]=34 [0000]=12 [1235]=aa [1236]=bb"),
+    (:move_word(word, :sp, 0), " [00ff]=34 [0000]=12"),
+    (:move_word(:sp, :memory(:zero_page(none), :low_first), 0), " [00ff]=34 [0100]=00"),
+    (:push(:a, :full), ""),
+    (:pop(:a, :full), " [77fe]=00"),
+    (:come_back_plus_one(:always, :empty_in_page, :low_first), " [01ff]=cc [0100]=00"),
+    (:come_back(:flag(:z, true), :full, :low_first), ""),
+    (:jump(:always, :indirect_in_page(:low_first)), " [12ff]=00 [1200]=00"),
+    (:call(:flag(:z, true), :indirect(:low_first), :full, :low_first), ""),
+    (:count_down(:b, :indirect(:low_first)), " [12ff]=00 [1300]=00"),
+    (:count_down(:a, :indirect(:low_first)), ""),
+  )
+
+  instruction = Instruction { form: Form { behavior, length: 3 } }
+  expect shown_state(state, :explained(instruction)) == state.registers.summary() + shown
+  expect shown_state(state, :ambiguous([Family.of(instruction)])) == state.registers.summary()
+}
+
+test "a byte that's read twice is shown once" {
+  state = State { registers: machine.Registers {}, memory: machine.Memory { pattern: [0] } }
+  behavior = Behavior.unary(:increment, :memory(:pointer(:low_first, none)))
+  expect shown_state(state, :explained(Instruction { form: Form { behavior, length: 2 } }))
+    .ends_with("flags=---- [0000]=00 [0001]=00")
 }
 
 // An attached processor may report any store that it makes, as the Heron does.

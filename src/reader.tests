@@ -295,7 +295,7 @@ fn Paper.term(self, text: Str) -> Int {
 
   if text.starts_with("[") or text.starts_with("r") { return @read(@locate(text)) }
   if text.cut('+') is (left, some(right)) { return @term(left) + @term(right) }
-  if text.parse_digits(16) is some(value) and text.bytes[0].is_digit() { return Int(value) }
+  if text.parse_digits(16) is some(value) and text.bytes[0].is_digit() { return value }
   if @operands.get(text) is some(value) { return value }
   if flag_names.find_where(name => name == text) is some(i) {
     return if @registers.flags[i] { 1 } else { 0 }
