@@ -23,8 +23,8 @@ bytes are read before anything changes. Both sides of `↔` are found before eit
 "As it was" and "the word that was at" also mean before anything changes.
 
 A word in memory has its second byte at the next address, so `word [zp n]` goes on from 00ff to 0100.
-A pointer doesn't, and "wrapping within its page" keeps the address's high byte too, so that the word
-at 12ff has its second byte at 1200.
+There are two exceptions. A pointer stays in the zero page. And "wrapping within its page" keeps the
+address's high byte, so that the word at 12ff has its second byte at 1200.
 
 The result is the byte or the word that the operation works out or copies. A jump, and the step of the
 stack that goes with a pop, don't count. Bit 15 of a pair is bit 7 of the register that's named first.

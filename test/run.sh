@@ -7,7 +7,8 @@ expect_text() {
 }
 
 for seed in 1 2 3; do
-  "$PROGRAM" learn wren --seed $seed > out
+  # It has two seconds of CPU time, which a busy machine doesn't use up.
+  (ulimit -t 2; "$PROGRAM" learn wren --seed $seed > out)
   expect_text out 'Explained: 248'
   expect_text out 'Ambiguous: 2 (98 ff)'
   expect_text out 'Unexplained: 6 (07 0f 60 61 62 63)'
