@@ -40,11 +40,19 @@ pub data Calculation {
   carry: Bool = false,
   half_carry: Bool = false,
   overflow: Bool = false,
-  is_word_zero: Bool = false,
-  is_word_negative: Bool = false,
-  sign_changed: Bool = false,  // These two are only worked out for a shift or a rotation.
-  sign_differs: Bool = false,
-  tested_byte: u8 = 0,  // The byte of memory in a bit test.
+  // The rules that are met, of those that few operations have. No other step pays to work them out.
+  also_met: RuleSet = RuleSet { bits: 0 },
+}
+
+pub inline fn Calculation.of_word(value: u16) -> Calculation {
+  bits = bit(:word_zero, value == 0) | bit(:word_negative, value >= 0x8000)
+  Calculation { also_met: RuleSet { bits } }
+}
+
+// Adds what a flag can copy from the byte of memory in a bit test.
+pub inline fn Calculation.with_tested(self, byte: u8) -> Calculation {
+  bits = bit(:memory_bit_7, (byte & 0x80) != 0) | bit(:memory_bit_6, (byte & 0x40) != 0)
+  Calculation { ..self, also_met: RuleSet { bits } }
 }
 
 pub inline fn Binary.calculate(self, left: u8, right: u8, carry: Bool) -> Calculation {
@@ -103,11 +111,9 @@ inline fn shifted_right(value: u8, top_bit: Bool) -> Calculation {
 }
 
 inline fn shifted(before: u8, after: Calculation) -> Calculation {
-  Calculation {
-    ..after,
-    sign_changed: (before ^ after.value) >= 0x80,
-    sign_differs: (after.value >= 0x80) != after.carry,
-  }
+  bits = bit(:sign_changed, (before ^ after.value) >= 0x80)
+    | bit(:sign_differs_from_carry, (after.value >= 0x80) != after.carry)
+  Calculation { ..after, also_met: RuleSet { bits } }
 }
 
 pub type FlagRule =
@@ -177,12 +183,7 @@ pub inline fn rules_that_set(was_set: Bool, calculation: Calculation) -> RuleSet
       | bit(:no_carry, not calculation.carry)
       | bit(:half_carry, calculation.half_carry)
       | bit(:overflow, calculation.overflow)
-      | bit(:word_zero, calculation.is_word_zero)
-      | bit(:word_negative, calculation.is_word_negative)
-      | bit(:sign_changed, calculation.sign_changed)
-      | bit(:sign_differs_from_carry, calculation.sign_differs)
-      | bit(:memory_bit_7, (calculation.tested_byte & 0x80) != 0)
-      | bit(:memory_bit_6, (calculation.tested_byte & 0x40) != 0),
+      | calculation.also_met.bits,
   }
 }
 

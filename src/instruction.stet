@@ -125,7 +125,7 @@ pub fn Form.perform(self, state: State) -> (Effect, Calculation) {
     :binary(operation, to, from) => {
       calculation = operation.calculate(to.read(state), from.read(state), before.flag(:c))
       if operation is :test_bits and @behavior.address() is some(address) {
-        calculation.tested_byte = state.memory.read(address.resolve(state))
+        calculation = calculation.with_tested(state.memory.read(address.resolve(state)))
       }
 
       if operation.stores { effect.store(to, calculation.value, state) }
@@ -388,7 +388,7 @@ inline fn Effect.store_word(edit self, place: WordPlace, value: u16, state: Stat
     }
   }
 
-  Calculation { is_word_zero: value == 0, is_word_negative: value >= 0x8000 }
+  Calculation.of_word(value)
 }
 
 inline fn Effect.write(edit self, address: u16, value: u8) {

@@ -45,7 +45,7 @@ test "apart from comparisons, no two forms do the same thing" {
     // YX and XY can be moved alike and still differ in bit 15.
     expect seen.add(states.map(state => {
       (effect, calculation) = form.perform(state)
-      (effect, calculation.is_word_negative)
+      (effect, calculation.also_met.has(:word_negative))
     }))
   }
 }
