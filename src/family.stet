@@ -62,6 +62,25 @@ pub inline fn Family.narrowed(self, before: State, after: Outcome) -> Family? {
   }
 
   (effect, calculation) = @form.perform(before)
+
+  // The members differ only in their flags, so nothing below depends on what the form does.
+  prove every member: Instruction {
+    if member.form == @form {
+      agrees_but_for_flags(member.execute(before), before, after)
+        == agrees_but_for_flags(effect, before, after)
+    }
+  }
+
+  prove every member: Instruction {
+    if member.form == @form {
+      agrees(member.execute(before), before, after)
+        == (agrees_but_for_flags(effect, before, after) and every i in 0..4 {
+          after.registers.flags[i]
+            == rules_that_set(before.registers.flags[i], calculation).has(member.flag_rules[i])
+        })
+    }
+  }
+
   if not agrees_but_for_flags(effect, before, after) { return none }
   var rule_sets = @rule_sets
   for i in 0..4 {

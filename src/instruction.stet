@@ -104,6 +104,17 @@ pub data Instruction { form: Form, flag_rules: [FlagRule; 4] = [:unchanged; 4] }
 pub data Effect { registers: Registers, first_write: Write? = none, second_write: Write? = none }
 
 pub inline fn Instruction.execute(self, state: State) -> Effect {
+  // Each flag goes by its own rule, and all the rest by the form.
+  claim result == Effect {
+    ..@form.perform(state).0,
+    registers: Registers { ..@form.perform(state).0.registers, flags: result.registers.flags },
+  }
+
+  claim every i in 0..4 {
+    result.registers.flags[i]
+      == rules_that_set(state.registers.flags[i], @form.perform(state).1).has(@flag_rules[i])
+  }
+
   (effect, calculation) = @form.perform(state)
   var flags = state.registers.flags
   for i in 0..4 {
@@ -115,6 +126,8 @@ pub inline fn Instruction.execute(self, state: State) -> Effect {
 
 // Returns the effect with the flags as they were, and the calculation that they may follow.
 pub fn Form.perform(self, state: State) -> (Effect, Calculation) {
+  claim result.0.registers.flags == state.registers.flags
+
   before = state.registers
   next = before.pc +% @length
   var effect = Effect { registers: Registers { ..before, pc: next } }
@@ -231,6 +244,21 @@ pub proof fn reads_are_enough(instruction: Instruction, state: State, other: Sta
   }
 
   claim instruction.execute(other) == instruction.execute(state)
+
+  if instruction.form.behavior is :binary(operation, to, from) {
+    prove from.read(other) == from.read(state)
+    if to is :memory(address) { prove address.resolve(other) == address.resolve(state) }
+    prove operation is :move or to.read(other) == to.read(state)
+    prove operation.calculate(to.read(other), from.read(other), other.registers.flag(:c))
+      == operation.calculate(to.read(state), from.read(state), state.registers.flag(:c))
+    if operation is :test_bits and instruction.form.behavior.address() is some(address) {
+      prove other.memory.read(address.resolve(other)) == state.memory.read(address.resolve(state))
+    }
+  }
+
+  prove instruction.form.perform(other) == instruction.form.perform(state) by {
+    cases instruction.form.behavior
+  }
 }
 
 fn Address.pointer_reads(self, state: State) -> List<u16> {
