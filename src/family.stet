@@ -118,7 +118,11 @@ pub fn Family.all_agree(self, before: State, after: Outcome) -> Bool {
     kept.form == @form and every i in 0..4 { (kept.rule_sets[i].bits & ~@rule_sets[i].bits) == 0 }
   }
 
-  prove narrowed == self or not (narrowed is some(kept) and kept.has(dropped))
+  prove if narrowed is some(kept) and kept.has(dropped) {
+    every i in 0..4 { kept.rule_sets[i] == @rule_sets[i] }
+  }
+
+  prove if narrowed is some(kept) and kept.has(dropped) { kept == self }
   prove narrowed == self or (@has(dropped) and not agrees(dropped.execute(before), before, after))
   narrowed == self
 }

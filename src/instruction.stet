@@ -245,10 +245,9 @@ pub proof fn reads_are_enough(instruction: Instruction, state: State, other: Sta
 
   claim instruction.execute(other) == instruction.execute(state)
 
+  // A move into memory is given the byte that it replaces, which isn't shown, but never uses it.
   if instruction.form.behavior is :binary(operation, to, from) {
-    prove from.read(other) == from.read(state)
     if to is :memory(address) { prove address.resolve(other) == address.resolve(state) }
-    prove operation is :move or to.read(other) == to.read(state)
     prove operation.calculate(to.read(other), from.read(other), other.registers.flag(:c))
       == operation.calculate(to.read(state), from.read(state), state.registers.flag(:c))
     if operation is :test_bits and instruction.form.behavior.address() is some(address) {
@@ -256,9 +255,7 @@ pub proof fn reads_are_enough(instruction: Instruction, state: State, other: Sta
     }
   }
 
-  prove instruction.form.perform(other) == instruction.form.perform(state) by {
-    cases instruction.form.behavior
-  }
+  prove instruction.form.perform(other) == instruction.form.perform(state)
 }
 
 fn Address.pointer_reads(self, state: State) -> List<u16> {

@@ -89,6 +89,7 @@ fn study_opcode(opcode: u8, experiments: Int, edit rng: Rng) -> Study {
 
   var study = Study.new(), inseparable_count = 1
   for _ in 0..experiments {
+    // So far, there's been one load for each step.
     invariant Processor.load.calls.size == watch_step.calls.size and watch_step never failed
 
     if study.survivor_count == 0 { break }

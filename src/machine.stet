@@ -133,6 +133,7 @@ pub fn Outcome.without_idle_writes(self, memory: Memory) -> Outcome {
 
   var writes = List<Write>()
   for address, value in latest {
+    // No address that's been listed will come up again.
     invariant every write in writes { not _rest.has(write.address) }
     invariant every other: u16 {
       (last_stored(writes, other) else memory.read(other))
