@@ -8,14 +8,15 @@ its reference pages and a table-driven emulator.
 
 That studies the Wren, a processor that's built in, in under a second:
 
-    - Observed steps: 254,627
-    - Explained: 247
+    - Observed steps: 259,946
+    - Explained: 248
     - Ambiguous: 2 (98 ff)
-    - Unexplained: 7 (07 0b 0f 60 61 62 63)
-    - The emulator matched the original on 1,000 fresh programs: 130,111 steps of 249 opcodes.
+    - Unexplained: 6 (07 0f 60 61 62 63)
+    - The emulator matched the original on 1,000 fresh programs: 134,937 steps of 250 opcodes.
 
 out/wren/manual.md has an opcode map and a page for each opcode, with its length, operand fields,
-operation and flag effects, and the experiments that settled them. out/wren/table.json drives the
+operation and flag effects, and the experiments that settled them. On an explained page, each of those
+shows the memory that was read, so that it can be checked by hand. out/wren/table.json drives the
 emulator. This program adds up 1 to 10, and stores the sum at 0080:
 
     printf '\101\012\201\021\375\144\200\001' > out/sum.bin
@@ -31,7 +32,7 @@ couldn't be written.
 
 ## How it learns
 
-Each opcode starts with about 90 million candidates, and every observation removes those that it
+Each opcode starts with about 160 million candidates, and every observation removes those that it
 contradicts. The learner drafts states, and runs the one that best splits the survivors. A handful
 usually settles it. The rest of the opcode's 500 experiments try to refute the answer.
 
@@ -42,11 +43,12 @@ step. A description that fails there is withdrawn, and the test starts again.
 |-|-|
 | Length | 1 to 3 bytes |
 | Operands | A register, a register named by a 2-bit field, a constant, or a byte of memory |
-| Addresses | Absolute or zero page, with or without an index; a register pair; SP plus an offset |
-| Operations | Move, exchange, add and subtract with or without carry, logic, compare, shifts and rotations, push, pop, load SP, and step a pair |
-| Control | Halt, jump, call, return and count down, with 15 conditions, and relative, absolute, indirect or register targets |
-| Conventions | Either byte order, either sense of borrow, and SP at the last byte pushed or just below it |
-| Each flag | Unchanged, cleared, set, inverted, zero, sign, parity, carry, no carry, half carry or overflow |
+| Addresses | Absolute or zero page, with or without an index; a register pair, with or without an offset; SP plus an offset; a pointer in the zero page, with an index before it's fetched or after |
+| Operations | Move, exchange, add and subtract with or without carry, logic, compare, shifts and rotations, push, pop, and move SP's low byte |
+| Words | Load, store or step a pair or SP; copy SP or SP + 1 to a pair, and a pair or a pair - 1 to SP |
+| Control | Halt, jump, call, return and count down, with 17 conditions. A target is relative, absolute, a pair with or without an offset, or indirect, perhaps wrapping within its page |
+| Conventions | Either byte order, either sense of borrow, SP at the last byte pushed or just below it, a stack anywhere or at 0100 to 01ff, and a return address that's exact or one less |
+| Each flag | Unchanged, cleared, set, inverted, zero, sign, parity, carry, no carry, half carry or overflow; a word's zero or bit 15; a shift's bit 7 having changed, or differing from its carry; bit 7 or 6 of a tested byte of memory |
 
 "Explained" means that one candidate fits all that was seen. A quirk that no experiment or program
 set off can still be missed, and more of each makes that less likely. With the default options, one
@@ -84,6 +86,8 @@ that for as long as `--timeout`, and publishes nothing if an answer is left over
 - The emulator predicts a step just when every survivor in its table would do the same thing, and
   never at an unexplained opcode. A run ends in just the state that its count of such steps leads to,
   and the reason that it gives for stopping is true.
+- The addresses that are picked for a row of evidence are enough: with the registers and the three
+  bytes at PC, they settle the description's whole prediction, whatever the rest of memory holds.
 - Predicting a step and parsing a processor's answer can't crash.
 
 The compiler also checks that only main can name the built-in processor, and that the learner reaches
@@ -99,13 +103,19 @@ into text.
 - What each candidate predicts, and that its page says the same. A reader in the tests
   (src/reader.tests) follows a page from its words and the legend alone, and shares no decoding or
   arithmetic with the emulator. The two are compared on every form in the vocabulary, in 16 states
-  each, and on every flag rule of every operation. Each form's name is checked against its operation.
+  each, and on every flag rule of every operation. One group of candidates in five is also tried where
+  addresses wrap and overlap. Each form's name is checked against its operation.
 - That the saved files say what the verdicts do. Both are read back and held against a separate record
   of every step (src/audit.tests): the words, counts, evidence, opcode map, summary and withdrawals.
+- That a row of evidence shows no memory that its description doesn't read.
 - That no candidate is counted twice, and that those left out as synonyms are still described.
+- That pointers, words and one-page stacks cost no answer. The older candidates are all counted, each
+  newer one differs from every other in some state, and tables from before still run. The search for
+  such a state is random, and is sized to miss the rarest that we know of under once in 10^13 tries.
 - That the experiments get down to one survivor, or to several that behave alike.
 - That the emulator runs whole programs as the original does, and stops as soon as they halt. It's
-  compared with the Wren and the Heron, which have only some of the vocabulary's forms.
+  compared with the Wren, the Heron and three processors in test/, which have only some of the
+  vocabulary's forms.
 - That the test programs are really run, as many as the summary says.
 - That a manual is never left beside another run's table, whether the disk fails, the power is cut or
   two runs save at once.

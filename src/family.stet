@@ -1,6 +1,6 @@
 // Candidates come in families that share a form. No flag's rule affects another flag or the rest of
 // the state, so a family lists the rules for each flag, and stands for every combination of them.
-// That's how ninety million candidates fit in eighteen thousand records.
+// That's how 160 million candidates fit in sixty thousand records.
 import ./arithmetic { FlagRule, RuleSet, rules_that_set }
 import ./instruction { Form, Instruction }
 import ./machine { Outcome, State }
