@@ -1,4 +1,3 @@
-import arrays
 import random
 import ./arithmetic { Calculation, FlagRule, rules_that_set }
 import ./instruction { Effect }
@@ -122,7 +121,8 @@ fn was_first(behavior: Behavior) -> Bool {
 
 fn first_families() -> List<Family> {
   families.filter_map(family => {
-    rule_sets = arrays.map(family.rule_sets, set => RuleSet { bits: set.bits & first_rules.bits })
+    var rule_sets = family.rule_sets
+    for edit set in rule_sets { set.bits &= first_rules.bits }
     if not was_first(family.form.behavior) or rule_sets.any(set => set.is_empty()) { return none }
     Family { form: family.form, rule_sets }
   })
@@ -188,7 +188,7 @@ fn digest_of(effects: [Effect]) -> u64 {
   var digest: u64 = 0
   for effect in effects {
     Registers { general, sp, pc, .. } = effect.registers
-    writes = arrays.map([effect.first_write, effect.second_write], write => {
+    writes = [effect.first_write, effect.second_write].map(write => {
       write.map(made => (1 << 24) | (u64(made.address) << 8) | u64(made.value)) else 0
     })
 
