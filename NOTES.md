@@ -1,12 +1,9 @@
 # Notes
 
 ## Open questions
-- **Which synonym is kept where the ticket's order of preference doesn't say?** A bit test whose flags
-  only copy bit 6 or 7 of memory is `BIT A`, whichever register or constant it ignores (`TST`, if it's
-  just bit 7). A plain left rotation's flag is "bit 7 changed", and not "differs from carry". A test for
-  equality with a byte at a pointer, or at a pair plus a byte, names the register first. `RCR`'s flag C
-  is "unchanged", and not "bit 7 of result", wherever the candidate has one of the newer habits.
-- **Is `SWAP` a rotation?** Not here. It has no carry, so its flags can't say that bit 7 changed.
+- **Has an unexplained opcode a length if it doesn't always move PC equally far?** Not here. A branch
+  or a skip that's outside the vocabulary has none, since its page would contradict some of its steps
+  (rule 1). That includes a withdrawn opcode that moved PC differently only in a test program.
 
 ## Rules that must always hold
 1. Nothing in the manual contradicts anything that the processor was seen to do, in an experiment
@@ -22,12 +19,20 @@
 9. Every page, read by the legend alone, agrees with every observation of its opcode, also where a
    pointer, a word or the stack wraps or overlaps the instruction.
 10. A table that was saved before the vocabulary grew still runs, with the same answers.
+11. A page and the summary always give the same length for an opcode.
+12. An unexplained opcode's length changes no verdict, and `run` answers just as it would without it.
 
 ## Other rules
 - Survivors that always behave alike make an opcode ambiguous, so an addition to the vocabulary brings
   no synonyms. Of two, it keeps the older description, else the shorter instruction, else the pair in
   alphabetical order: XY high byte first, rather than YX low byte first. YX stays where a flag copies
   its bit 15. The synonyms from before, such as `CMP A, B` and `CMP B, A` for Z alone, remain.
+- A bit test whose flags only copy bit 6 or 7 of memory is `BIT A`, whichever register or constant it
+  ignores (`TST`, if it's just bit 7). A plain left rotation's flag is "bit 7 changed", and not "differs
+  from carry". A test for equality with a byte at a pointer, or at a pair plus a byte, names the register
+  first. `RCR`'s flag C is "unchanged", and not "bit 7 of result", wherever the candidate has one of the
+  newer habits.
+- `SWAP` isn't a rotation, so its flags can't say that bit 7 changed.
 - A pointer is held in the zero page, so the one at 00ff has its second byte at 0000. A word that's
   loaded or stored has its second byte at the next address, so the one at 00ff goes on to 0100. Its
   address is found before anything changes, and its byte order needn't be that of its address.
@@ -48,7 +53,12 @@
   processor reports it.
 - A page's steps are read in order. Where a count-down's counter is half of its target, the jump goes
   by the pair from before the count, and the page says "as it was".
-- Experiments on an opcode stop as soon as it's unexplained.
+- An unexplained opcode gets all of its experiments. Its evidence lists only those that ruled
+  candidates out.
+- An unexplained opcode, withdrawn or not, has a length if every step of it moved PC forward by the same
+  1 to 8 bytes, wrapping at 16 bits. It's still unexplained in the counts, the opcode map and table.json.
+- Such an opcode's page begins with `- Length: 3`. The summary lists them in order, directly after
+  `- Unexplained:`, and leaves that line out if there are none.
 - A page shows at most six groups of survivors, and counts the rest. The table has them all.
 - A test program runs for at most 200 steps, and ends early where the emulator would stop.
 - `learn` exits with 0 even if some opcodes are ambiguous or unexplained. If the processor quits,
