@@ -8,7 +8,7 @@ its reference pages and a table-driven emulator.
 
 That studies the Wren, a processor that's built in, in under a second:
 
-    - Observed steps: 259,946
+    - Observed steps: 262,937
     - Explained: 248
     - Ambiguous: 2 (98 ff)
     - Unexplained: 6 (07 0f 60 61 62 63)

@@ -92,7 +92,6 @@ fn study_opcode(opcode: u8, experiments: Int, edit rng: Rng) -> Study {
     // So far, there's been one load for each step.
     invariant Processor.load.calls.size == watch_step.calls.size and watch_step never failed
 
-    if study.survivor_count == 0 { break }
     var chosen: State? = none
     if study.survivor_count > 1 and study.survivor_count != inseparable_count {
       chosen = experiment.separating_state(study.survivors, opcode, edit rng)

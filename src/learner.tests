@@ -174,13 +174,16 @@ test "of two synonyms, the one that's preferred is the description" {
   expect verdict_on(hidden, 100, edit rng) == :explained(preferred)
 }
 
-test "experiments stop as soon as an opcode is unexplained" with Processor = Wren.new() {
+test "an unexplained opcode gets all of its experiments, and the later ones aren't evidence"
+    with Processor = Wren.new() {
   var rng = random.new(1)
   study = study_opcode(0x0f, 500, edit rng)
+  expect study.observation_count == 500 and Processor.step.calls.size == 500
   last = study.clues.last() else panic("something ruled the candidates out")
   expect last.survivors_left == 0
+  expect study.clues.count(clue => clue.survivors_left == 0) == 1
   expect Processor.load.calls.count(call => call.args.state == last.before) == 1
-  expect Processor.load.calls.last()?.args.state == last.before
+  expect Processor.load.calls.last()?.args.state != last.before
 }
 
 test "the Wren" with Processor = Wren.new() {

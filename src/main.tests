@@ -236,7 +236,10 @@ test "the options reach both the experiments and the programs"
       with Processor = edit bench { study_and_publish("out", options) }
     }
 
-    expect bench.sessions.count(session => session.start.opcode() == 0x81) == 100
+    for opcode in [u8(0x81), 0x0f] {
+      expect bench.sessions.count(session => session.start.opcode() == opcode) == 100
+    }
+
     expect bench.sessions.count(session => session.is_program()) == 3
     programs.push(bench.sessions[bench.sessions.size - 1].start)
   }
