@@ -6,6 +6,8 @@ import ./observation { agrees }
 import ./verdict { Verdict }
 import ./vocabulary
 
+const longest_length = 8
+
 // An observation that ruled something out.
 pub data Clue { before: State, after: Outcome, survivors_left: Int }
 
@@ -14,6 +16,7 @@ pub type Study {
   pub readonly survivor_count: Int,
   pub readonly observation_count: Int = 0,
   pub readonly clues: List<Clue> = [],
+  pc_move: u16? = none,  // How far PC moved forward, if that was the same in every observation.
   pub readonly history: ProofOnly<List<Observation>> = proof_only([]),
 }
   // The survivors are exactly the candidates that agree with everything that was observed.
@@ -46,10 +49,18 @@ pub fn Study.observe(edit self, before: State, after: Outcome) {
 
   @history = proof_only(@history + [Observation { before, after }])
   @survivors = @survivors.filter_map(family => family.narrowed(before, after))
+  moved = after.registers.pc -% before.registers.pc
+  @pc_move = if @observation_count == 0 or @pc_move == moved { moved } else { none }
   @observation_count += 1
   survivors_left = count_members(@survivors)
   if survivors_left < @survivor_count { @clues.push(Clue { before, after, survivors_left }) }
   @survivor_count = survivors_left
+}
+
+// The length that the observations show by themselves, for an opcode that no candidate describes.
+pub fn Study.observed_length(self) -> u16? {
+  moved = try @pc_move
+  if 1 <= moved <= longest_length { moved } else { none }
 }
 
 pub fn Study.verdict(self) -> Verdict {

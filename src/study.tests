@@ -57,3 +57,33 @@ test "narrowing a family keeps just the members that agree" (
 
   expect agreeing == (narrowed.map(kept => kept.size()) else 0)
 }
+
+// Each step is PC before it and PC after it.
+fn length_after(steps: [(Int, Int)]) -> u16? {
+  var study = Study.new()
+  for (from, to) in steps {
+    before = State { registers: Registers { pc: u16(from) }, memory: Memory { pattern: [0] } }
+    study.observe(before, Outcome { registers: Registers { pc: u16(to) } })
+  }
+
+  study.observed_length()
+}
+
+test "a length is how far PC moves forward, from 1 to 8, wrapping at 16 bits" {
+  from = each(0, 0xff, 0xfffc, 0xffff)
+  for moved in 1..=8 {
+    expect length_after([(from, (from + moved) % 0x10000)]) == u16(moved)
+  }
+
+  for moved in [0, 9, 0x101, 0xfff8, 0xffff] {
+    expect length_after([(from, (from + moved) % 0x10000)]) is none
+  }
+}
+
+test "there's no length unless every step shows the same one" {
+  expect length_after([]) is none
+  var steps: List<(Int, Int)> = [(0x10, 0x12), (0xffff, 1), (0x80, 0x82), (0x10, 0x12)]
+  expect length_after(steps) == 2
+  steps.insert(each(0..=4), (0x20, each(0x20, 0x21, 0x23, 0x122)))
+  expect length_after(steps) is none
+}
