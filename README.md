@@ -12,12 +12,15 @@ That studies the Wren, a processor that's built in, in under a second:
     - Explained: 248
     - Ambiguous: 2 (98 ff)
     - Unexplained: 6 (07 0f 60 61 62 63)
+    - Lengths of the unexplained: 07=1 0f=1 60=2 61=2 62=2 63=2
     - The emulator matched the original on 1,000 fresh programs: 134,937 steps of 250 opcodes.
 
 out/wren/manual.md has an opcode map and a page for each opcode, with its length, operand fields,
 operation and flag effects, and the experiments that settled them. On an explained page, each of those
-shows the memory that was read, so that it can be checked by hand. out/wren/table.json drives the
-emulator. This program adds up 1 to 10, and stores the sum at 0080:
+shows the memory that was read, so that it can be checked by hand. An unexplained opcode's page still
+gives its length, if every step of it moved PC forward by the same 1 to 8 bytes.
+
+out/wren/table.json drives the emulator. This program adds up 1 to 10, and stores the sum at 0080:
 
     printf '\101\012\201\021\375\144\200\001' > out/sum.bin
     tmp/main run out/wren/table.json out/sum.bin

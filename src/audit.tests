@@ -11,6 +11,7 @@ data Page {
   descriptions: List<Description>,
   unmatched_rows: List<List<Text>>,  // Its evidence, less the rows that were found in the record.
   steps: Int = 0,
+  pc_moves: Set<Int> = Set(),  // How far forward its steps moved PC.
   was_in_program: Bool = false,
 }
 
@@ -20,6 +21,7 @@ pub fn expect_all_true(manual: Str, table: Table, sessions: [Session]) {
     session.replay((before, after) => {
       edit page = pages[before.opcode()]
       page.steps += 1
+      page.pc_moves.add((Int(after.registers.pc) - Int(before.registers.pc)).floor_mod(0x10000))
       if session.is_program() { page.was_in_program = true }
       expect_step_described(page, table.opcodes[before.opcode()], before, after)
       if page.unmatched_rows.first() is some(row) and is_row_of(row, before, after) {
@@ -32,6 +34,7 @@ pub fn expect_all_true(manual: Str, table: Table, sessions: [Session]) {
   for opcode, page in pages {
     expect page.unmatched_rows == []
     expect_verdict_stated(page, table.opcodes[opcode])
+    expect_length_stated(page)
     title: Text = if page.mark() == "Explained" {
       "`{page.descriptions[0].name}`"
     } else {
@@ -154,6 +157,22 @@ fn expect_verdict_stated(page: Page, verdict: Verdict) {
   expect left.last() == count and every i in 1..left.size { left[i] < left[i - 1] }
 }
 
+// The length that the record gives an unexplained opcode.
+fn Page.unexplained_length(self) -> Int? {
+  [moved] = @pc_moves.keys() else return none
+  if @mark() == "Unexplained" and 1 <= moved <= 8 { moved } else { none }
+}
+
+// Any other length on a page belongs to one of its descriptions.
+fn expect_length_stated(page: Page) {
+  if page.unexplained_length() is some(length) {
+    expect page.text.starts_with("\n- Length: {length}\n\n**Unexplained.** ")
+    expect page.text.count("- Length:") == 1
+  } else {
+    expect page.text.count("- Length:") == page.descriptions.size
+  }
+}
+
 fn listed(pages: [Page], is_wanted: fn(Page) -> Bool) -> Text {
   opcodes =
     List.filled_by(opcode_count, opcode => opcode).filter(opcode => is_wanted(pages[opcode]))
@@ -169,6 +188,12 @@ fn expect_summary(summary: Str, pages: [Page], sessions: [Session]) {
     "- Unexplained: {listed(pages, page => page.mark() == "Unexplained")}",
   ]
 
+  var lengths = ""
+  for opcode, page in pages {
+    if page.unexplained_length() is some(length) { lengths.add(" {opcode.hex(2)}={length}") }
+  }
+
+  if lengths != "" { lines.push("- Lengths of the unexplained:{lengths}") }
   if pages.any(page => page.was_withdrawn()) {
     lines.push(
       "- Withdrawn after failing in a program: {listed(pages, page => page.was_withdrawn())}"

@@ -6,6 +6,7 @@ import ./processor { Processor }
 pub type Fault =
   | sound
   | warm(List<u8>)    // No single step can show this: once it's running, these opcodes clear A.
+  | skips(u8)         // Nor this: once it's running, this opcode moves PC one byte further.
   | quits_after(Int)  // It answers this many steps.
 
 // A state that was loaded, and the answer to each step that followed.
@@ -26,10 +27,13 @@ pub Bench is Processor {
     edit state = @state else panic("a state was loaded")
     edit answers = @sessions[@sessions.size - 1].answers
     var after: Outcome = outcome
-    is_faulty = @fault is :warm(opcodes) and not answers.is_empty() and opcodes.has(state.opcode())
-    if is_faulty { after.registers.set(:a, 0) }
+    if not answers.is_empty() {
+      if @fault is :warm(opcodes) and opcodes.has(state.opcode()) { after.registers.set(:a, 0) }
+      if @fault == :skips(state.opcode()) { after.registers.pc +%= 1 }
+    }
+
     advance(edit state, after)
-    if is_faulty { Processor.load(state) }
+    if after != outcome { Processor.load(state) }
     answers.push(after)
     @steps += 1
     :stepped(after)

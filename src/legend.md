@@ -35,6 +35,9 @@ The half carry is the one between bits 3 and 4. A left shift overflows if bit 7 
 "Carry" is always the operation's own, and not what flag C held. "Bit 7 changed" compares the result
 with the byte that was shifted or rotated. A bit test's "memory byte" is its operand in square brackets.
 
+An unexplained opcode's length is how far it moved PC forward, wrapping at 16 bits. It's given only if
+that was the same in every observation, and was 1 to 8. It says nothing of what those bytes mean.
+
 Each page ends with the observations that ruled candidates out. On an explained page, "Before" also has
 the memory that the operation reads, a pointer's included: `[0080]=37` is the byte 37 at address 0080.
 "Changes" leaves out a write of the value that was already there. If several groups of candidates

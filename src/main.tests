@@ -207,6 +207,15 @@ test "several descriptions can be withdrawn in one run"
   fault = Fault.warm([0x02, 0x25, 0x81, 0xc1, 0xff])
   text = audited_manual(fault, Learn { processor: none, experiments: 100, programs: 40 })
   expect text.contains("- Withdrawn after failing in a program: 5 (02 25 81 c1 ff)\n")
+  expect text.contains(": 02=1 07=1 0f=1 25=1 60=2 61=2 62=2 63=2 81=1 c1=1 ff=1\n- Withdrawn ")
+}
+
+test "a withdrawn opcode has no length if a program saw it move PC differently"
+    with Fs, Disk, FileInfo, FileControl = FakeDisk.new() {
+  text = audited_manual(:skips(0x40), Learn { processor: none, experiments: 100, programs: 40 })
+  expect text.contains(": 07=1 0f=1 60=2 61=2 62=2 63=2\n- Withdrawn ")
+  expect text.contains("- Withdrawn after failing in a program: 1 (40)\n")
+  expect text.contains("## Opcode 40\n\n**Unexplained.** ")
 }
 
 test "a processor that quits, however late, leaves the old files as they were"

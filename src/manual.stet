@@ -24,12 +24,15 @@ pub fn write(studies: [Study], trial: Trial) -> Text uses nothing {
 }
 
 pub fn summary(studies: [Study], trial: Trial) -> Text {
-  var explained = 0, ambiguous = List<u8>(), unexplained = List<u8>()
+  var explained = 0, ambiguous = List<u8>(), unexplained = List<u8>(), lengths = List<Text>()
   for opcode, study in studies {
     match study.verdict() {
       :explained(_) => explained += 1
       :ambiguous(_) => ambiguous.push(u8(opcode))
-      :unexplained => unexplained.push(u8(opcode))
+      :unexplained => {
+        unexplained.push(u8(opcode))
+        if study.observed_length() is some(length) { lengths.push("{opcode.hex(2)}={length}") }
+      }
     }
   }
 
@@ -39,6 +42,10 @@ pub fn summary(studies: [Study], trial: Trial) -> Text {
     "- Ambiguous: {counted(ambiguous)}",
     "- Unexplained: {counted(unexplained)}",
   ]
+
+  if not lengths.is_empty() {
+    lines.push("- Lengths of the unexplained: {lengths.join(" ")}")
+  }
 
   if not trial.refuted.is_empty() {
     lines.push("- Withdrawn after failing in a program: {counted(trial.refuted)}")
@@ -88,13 +95,14 @@ fn page(opcode: u8, verdict: Verdict, study: Study, was_withdrawn: Bool) -> Text
     :explained(instruction) => "{description(Family.of(instruction))}\n**Explained.** No other candidate agrees with the {observations} of it.\n"
     :ambiguous(survivors) => "**Ambiguous.** {study.survivor_count.with_commas()} candidates agree with the {observations} of it.\n{alternatives(survivors)}"
     :unexplained => {
+      length_line = study.observed_length().map(length => "- Length: {length}\n\n") else ""
       how = if was_withdrawn {
         " It passed its experiments, and then failed in a program."
       } else {
         ""
       }
 
-      "**Unexplained.** No candidate agrees with the {observations} of it.{how}\n"
+      "{length_line}**Unexplained.** No candidate agrees with the {observations} of it.{how}\n"
     }
   }
 

@@ -41,7 +41,10 @@ test "each kind of verdict has its kind of page" {
   expect page_of(text, "98").contains("| cleared, *or* signed overflow |")
 
   multiply = page_of(text, "0f")
-  expect multiply.starts_with("**Unexplained.**") and multiply.ends_with("| 0 |\n")
+  expect multiply.starts_with(
+    "- Length: 1\n\n**Unexplained.** No candidate agrees with the 200 observations of it.\n"
+  )
+  expect multiply.ends_with("| 0 |\n")
   expect not multiply.contains("Operation")
   expect page_of(text, "06").contains("- Length: 1 (unused bytes after it wouldn't show)")
 }

@@ -37,6 +37,8 @@ pub const conventions: List<Text> = [
   `"Carry" is always the operation's own, and not what flag C held.`,
   `"Bit 7 changed" compares the result with the byte that was shifted or rotated.`,
   `A bit test's "memory byte" is its operand in square brackets.`,
+  "An unexplained opcode's length is how far it moved PC forward, wrapping at 16 bits.",
+  "It's given only if that was the same in every observation, and was 1 to 8.",
 ]
 
 const register_names: List<Text> = ["A", "B", "X", "Y"]
