@@ -55,7 +55,8 @@ step. A description that fails there is withdrawn, and the test starts again.
 
 "Explained" means that one candidate fits all that was seen. A quirk that no experiment or program
 set off can still be missed, and more of each makes that less likely. With the default options, one
-that needs particular values in two registers at once usually is.
+that needs particular values in two registers at once usually is. The same goes for an unexplained
+opcode's length: a jump that was never seen to be taken leaves it standing.
 
 ## Studying your own processor
 
@@ -80,6 +81,9 @@ that for as long as `--timeout`, and publishes nothing if an answer is left over
   description fits them all, an explained opcode has no rival, and an opcode is unexplained just
   when nothing fits. The manual is written from a record of those same steps and no others.
 - An opcode is ambiguous only if at least two different candidates fit.
+- The record that the manual is written from has a length for an opcode just when every step of it, in an
+  experiment or in a test program, moved PC forward by that same 1 to 8 bytes.
+- Every opcode gets all of its experiments, whatever its verdict.
 - To agree is to predict every register, every flag and all 65,536 bytes of memory.
 - Every answer to a step is recorded under the opcode that it executed, with the state that was
   loaded or that the earlier answers led to. Only writes that change nothing are left out. An opcode's
@@ -110,6 +114,7 @@ into text.
   addresses wrap and overlap. Each form's name is checked against its operation.
 - That the saved files say what the verdicts do. Both are read back and held against a separate record
   of every step (src/audit.tests): the words, counts, evidence, opcode map, summary and withdrawals.
+  That includes an unexplained opcode's length, which has to be the same on its page and in the summary.
 - That a row of evidence shows no memory that its description doesn't read.
 - That no candidate is counted twice, and that those left out as synonyms are still described.
 - That pointers, words and one-page stacks cost no answer. The older candidates are all counted, each

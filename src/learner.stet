@@ -48,9 +48,22 @@ pub spec fn fits_every_step(candidate: Instruction, opcode: Int) -> Bool {
   }
 }
 
+// Whether an opcode has been stepped, and the next instruction was this far on each time.
+pub spec fn every_step_moved(distance: u16, opcode: Int) -> Bool {
+  (any watch_step(_, before) returned _ { before.opcode() == opcode })
+    and every watch_step(_, before) returned after {
+      if before.opcode() == opcode { after.registers.pc == before.registers.pc +% distance }
+    }
+}
+
 // Each opcode has its own random numbers, so what one does can't change another's experiments.
 pub fn study_all(experiments: Int, seed: Int) -> List<Study> uses Processor {
   claim if succeeds { has_every_step(result) and has_only_steps(result) }
+
+  // Whatever its verdict, each opcode gets all of its experiments.
+  claim if succeeds {
+    every study in result { study.observation_count == max(experiments, 0) }
+  }
 
   var studies = List<Study>()
   for opcode in 0..opcode_count {
@@ -86,6 +99,8 @@ fn study_opcode(opcode: u8, experiments: Int, edit rng: Rng) -> Study {
   claim if succeeds {
     every seen in result.history { was_seen(seen, opcode) }
   }
+
+  claim if succeeds { result.observation_count == max(experiments, 0) }
 
   var study = Study.new(), inseparable_count = 1
   for _ in 0..experiments {

@@ -43,6 +43,16 @@ claim before manual.write(studies, tried) {
     and identical(latest, tried)
 }
 
+// It has a length for an opcode just when every step of it moved PC forward by that, from 1 to 8.
+claim before manual.write(studies, _) {
+  every opcode, study in studies {
+    every length: u16 {
+      (study.observed_length() == length)
+        == (1 <= length <= 8 and learner.every_step_moved(length, opcode))
+    }
+  }
+}
+
 // No later step can refute either of them.
 claim before learner.watch_step(_, _) { Table.text never called and manual.write never called }
 

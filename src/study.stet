@@ -27,12 +27,21 @@ pub type Study {
   // The numbers on a page are those of the observations and of the survivors.
   claim @observation_count == @history.size
   claim @survivor_count == count_members(@survivors)
+  claim every distance: u16 {
+    (@pc_move == distance) == always_moves_pc(distance, @history)
+  }
 
 pub data Observation { before: State, after: Outcome }
 
 pub spec fn fits(candidate: Instruction, history: [Observation]) -> Bool {
   is_among(candidate, vocabulary.families) and every seen in history {
     agrees(candidate.execute(seen.before), seen.before, seen.after)
+  }
+}
+
+pub spec fn always_moves_pc(distance: u16, history: [Observation]) -> Bool {
+  not history.is_empty() and every seen in history {
+    seen.after.registers.pc == seen.before.registers.pc +% distance
   }
 }
 
@@ -59,6 +68,10 @@ pub fn Study.observe(edit self, before: State, after: Outcome) {
 
 // The length that the observations show by themselves, for an opcode that no candidate describes.
 pub fn Study.observed_length(self) -> u16? {
+  claim every length: u16 {
+    (result == length) == (1 <= length <= 8 and always_moves_pc(length, @history))
+  }
+
   moved = try @pc_move
   if 1 <= moved <= longest_length { moved } else { none }
 }
