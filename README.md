@@ -76,34 +76,38 @@ that for as long as `--timeout`, and publishes nothing if an answer is left over
 
 ## What's proved
 
-- The table that `learn` saves names, for each opcode, exactly those candidates in the vocabulary
-  that agree with every step of it that was taken, in an experiment or in a test program. So a
-  description fits them all, an explained opcode has no rival, and an opcode is unexplained just
-  when nothing fits. The manual is written from a record of those same steps and no others.
-- An opcode is ambiguous only if at least two different candidates fit.
-- The record that the manual is written from has a length for an opcode just when every step of it, in an
-  experiment or in a test program, moved PC forward by that same 1 to 8 bytes.
-- Every opcode gets all of its experiments, whatever its verdict.
-- To agree is to predict every register, every flag and all 65,536 bytes of memory.
-- Every answer to a step is recorded under the opcode that it executed, with the state that was
-  loaded or that the earlier answers led to. Only writes that change nothing are left out. An opcode's
-  count of observations is the number recorded.
-- Nothing is saved until the last step has been taken and the session has ended well, or if the
-  processor failed to answer a step.
-- The emulator predicts a step just when every survivor in its table would do the same thing, and
-  never at an unexplained opcode. A run ends in just the state that its count of such steps leads to,
-  and the reason that it gives for stopping is true.
-- The addresses that are picked for a row of evidence are enough: with the registers and the three
-  bytes at PC, they settle the description's whole prediction, whatever the rest of memory holds.
+Here, an opcode's steps are all those that were taken, in experiments and in test programs. A candidate
+fits a step if it predicts every register, every flag and all 65,536 bytes of memory.
+
+- For each opcode, the saved table has exactly those candidates in the vocabulary that fit all its steps.
+  So an explained opcode has no rival, and an opcode is unexplained just when nothing fits. The manual's
+  verdicts come from the same steps.
+- An opcode is ambiguous only if at least two candidates fit. They may be synonyms.
+- An unexplained opcode has a length just when all its steps moved PC forward by the same 1 to 8 bytes.
+  Test programs don't run an opcode that's unexplained, so only more experiments make its length surer.
+- Every step is recorded under its opcode, with the state that it started from and the processor's
+  answer. Only writes that change nothing are left out.
+- Every opcode has as many experiments on record as any other, whatever its verdict. That this is the
+  number you asked for, and that no step is counted twice, is only tested.
+- Nothing is saved if the processor failed to answer a step, or before the last step and the check for
+  a leftover answer. That check itself is only tested.
+- The emulator takes a step just when every survivor in its table would do the same thing, and never
+  at an unexplained opcode. A run's final state, its count of steps and its reason for stopping are true
+  to the table.
+- On an explained page, a row of evidence has enough to work its step out: given the registers and the
+  three bytes at PC, no memory but the bytes picked for the row can matter. That the rows are steps that
+  really happened is only tested.
 - Predicting a step and parsing a processor's answer can't crash.
 
 The compiler also checks that only main can name the built-in processor, and that the learner reaches
 nothing but two operations, load and step. It has no files, no clock and no randomness but the seed.
 
-The proofs stop at three places. They take as given which candidates the vocabulary has, and what
-each one predicts. They take the processor's answers as they come from load and step, so they don't
-cover the lines that pass to an attached program. And they end where a table or a record is turned
-into text.
+The proofs take three things as given:
+
+- Which candidates the vocabulary has, and what each one predicts.
+- That the lines to and from an attached program carry the right states and answers.
+- That results are written out and read back faithfully. That covers the text of the manual, the summary
+  and table.json, and how `run` loads its two files and prints its result.
 
 ## What's only tested
 
