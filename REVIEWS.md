@@ -53,3 +53,66 @@ These are gaps that README.md names. None contradicts a step that was seen.
   answer, and `learn` ended by five kinds of signal. No process was left behind.
 - Folders and links in place of the files and their drafts, and four runs saving at once. `run` with
   empty, oversized, cut and piped files, at the end of memory, and at the edges of `--steps`.
+
+## 2027-01-09, at 8b25859
+A second look at the same code, so the bug above is still open. I found two more, both in the paths that
+`learn` is given. Neither gives a wrong answer or harms a saved manual. I found none in the learner or
+the emulator. The commands are run from the project's top.
+
+### Bug: `learn` can't study a processor whose program is in or below the output folder
+
+    tmp/main learn . --processor examples/heron.py
+    mkdir heron; cp examples/heron.py heron/cpu.py; tmp/main learn heron --processor heron/cpu.py
+
+Each should write the Heron's manual and exit with 0, as `learn out` does with the same program. The
+current folder and the simulator's own are obvious places for its manual, and neither README.md,
+NOTES.md nor `--help` rules them out. Each exited with 3, which blames the processor, and printed advice
+about a `may run` that isn't among the command's options:
+
+    Limits: denied running "examples/heron.py", which the program can write to. Move it out of the writable folder, or add its path to `may run` and start it by exactly that path
+    missing-manual: the processor failed: its program didn't start: access is denied
+
+If the owner wants this refused, it's a bad option, so it should exit with 2, and README.md should say so.
+The same happens even when the program is outside the output folder, in two cases:
+- Its path has `/./` in it, as a script's `"$PWD/$1"` can make:
+  `tmp/main learn out --processor "$PWD/./examples/heron.py"`.
+- It's found on the PATH, and is also in the current folder:
+  `cd examples; PATH=$PWD:$PATH ../tmp/main learn ../out --processor heron.py`.
+
+### Bug: with a folder that ends in `/.`, the whole study is run and then thrown away
+
+    tmp/main learn out/. --processor examples/heron.py --seed 2
+
+`out/.` is the folder `out`, so the manual should be saved there, as it is for `out/` and `out/./`. At
+worst, it should be refused before the first step, as a file in the folder's place is. `learn` took all
+269,468 steps, saved nothing, printed no summary, and exited with 2. With a slow processor, that's a long
+study lost. `./.` and `"$PWD/."` do the same, and the message doesn't name the path:
+
+    missing-manual: "(an invalid path, such as one with a name that's empty, . or .., or contains a slash)": the path or the operation is invalid
+
+### For the owner to decide
+- **An opcode that sets hidden state is published as `NOP`, and other opcodes take the blame.** I gave
+  the Heron an 0d that turns on a decimal mode, which `load` turns off. 0d was an explained `NOP`, and
+  both additions were withdrawn. With an 0d that skips the next one-byte instruction, it was again a
+  `NOP`, and all 12 opcodes that had real descriptions were withdrawn. The summary still said that the
+  emulator matched on 1,000 programs, which by then ran only `NOP`s. README.md says what state a
+  processor needs, but not that it must have no other. Should it, or should a withdrawn opcode's page
+  show the steps that led up to its failure?
+- **Real processors have quirks in the gap that README.md names.** A 6502's `JSR` fetches its last byte
+  after it pushes, which matters if the stack overlaps it. Of 16 copies, 13 were explained at the
+  defaults, and 3 were withdrawn. All 16 copies of a load with an input port at d012 were explained.
+
+### What I tried
+- Every operation with every operand and length, synonyms included, listed afresh from the tickets and
+  run by a processor in Python: 45,920 opcodes with random flag rules, on 180 seeds. None was
+  unexplained. Each explained one was exact, or behaved alike in 1,500 states. The 79 ambiguous ones were
+  `CMP`, `RCR`, `SBB` and `SBC`, with no newer address or flag rule.
+- Rule 8, against a build of 191d63c: all 14,938 such opcodes of the first vocabulary had the same entry
+  in both tables, on 59 seeds.
+- Near misses, 16 copies each: pointers, words, branches and PC that wrap in another place, a call that
+  reads its target after pushing, a page that the experiments can't tell from the zero page, an increment
+  that stops at ff, a random byte, and stores that ROM ignores. All were unexplained.
+- `--experiments` of 1 to 5, whose tables of up to 159 MB load in `run` in a fraction of a second. 4,000
+  damaged or reformatted tables, with no crash. The extremes of `--seed` and `--timeout`.
+- `learn` suspended for longer than `--timeout` and resumed, and with its standard streams closed or full.
+  Paths with spaces, links, `..` and invalid UTF-8. `cat`, `yes` and the command itself as the processor.
