@@ -61,12 +61,28 @@ for answer in 1 "$steps" $drawn ''; do
   expect_failure "'$heron' | sed -u ${answer}p" ./faulty 60s 'more answers than steps'
 done
 
+# The answer that's left over may have no line end, or come after other output.
+state='0 0 0 0 0000 0 0'
+shifted="printf '$state'; '$heron' | while read -r answer; do printf '\\n%s' \"\$answer\"; done"
+for script in "$shifted" "$shifted; echo goodbye" "'$heron'; echo goodbye; echo $state" \
+  "'$heron'; echo; echo goodbye; echo $state" "'$heron'; head -c 50000000 /dev/zero; echo $state"; do
+  expect_failure "$script" ./faulty 60s 'more answers than steps'
+done
+expect_failure "'$heron'; printf '$state'; exec sleep 60" ./faulty 5s 'more answers than steps'
+
 # One that has answered each step may end as it likes.
-for ending in 'echo goodbye' 'printf goodbye' 'exit 1' 'exec sleep 60'; do
+for ending in 'echo goodbye' 'printf goodbye' 'exit 1' 'exec sleep 60' 'exec yes'; do
   printf '#!/bin/sh\n"%s"\n%s\n' "$heron" "$ending" > sound
   chmod +x sound
   "$PROGRAM" learn sound.out --processor ./sound --timeout 5s $brief > out
   cmp sound.out/manual.md brief/manual.md
+done
+
+# It's left to finish its own work, whatever it does with its output.
+for ending in 'echo goodbye' 'exec >&-' 'head -c 50000000 /dev/zero'; do
+  printf '#!/bin/sh\n"%s"\n%s; sleep 1; touch done\n' "$heron" "$ending" > sound
+  "$PROGRAM" learn sound.out --processor ./sound --timeout 60s $brief > out
+  rm done || { echo "$ending: it was killed early"; exit 1; }
 done
 
 # The processor's program is killed when learn ends, along with whatever it started. They share
