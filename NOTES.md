@@ -21,6 +21,7 @@
 10. A table that was saved before the vocabulary grew still runs, with the same answers.
 11. A page and the summary always give the same length for an opcode.
 12. An unexplained opcode's length changes no verdict, and `run` answers just as it would without it.
+13. Nothing is published unless the processor gave exactly one answer to each step.
 
 ## Other rules
 - Survivors that always behave alike make an opcode ambiguous, so an addition to the vocabulary brings
@@ -64,6 +65,8 @@
 - `learn` exits with 0 even if some opcodes are ambiguous or unexplained. If the processor quits,
   stalls, answers nonsense or gives more answers than steps, nothing is published. Its program is
   killed when `learn` ends, along with all that it started.
+- After the last step, a state counts as a leftover answer even with other text on its line, as in
+  `final: 0 0 0 0 0000 0 0`, since an answer with no line end runs into whatever is printed next.
 - An answer of over 1,048,576 bytes is nonsense. One that lists every address once is half of that.
 - `learn` writes both new files in full before it replaces either, so a full disk leaves the old
   pair. A run that's killed, or whose disk fails, as it replaces them may leave a table with no manual,

@@ -71,8 +71,10 @@ of memory. Its program reads two kinds of line, with numbers in hexadecimal:
 | `step` | Execute one instruction. Answer `A B X Y ZNCV SP PC`, then `ADDRESS=VALUE` for each byte that changed, and flush the line. |
 
 ZNCV is four binary digits, so an answer might be `37 0 0 0 0010 fffe 107 80=37`. A step may follow
-another with no load between them. When the input ends, exit without answering. `learn` waits for
-that for as long as `--timeout`, and publishes nothing if an answer is left over.
+another with no load between them. When the input ends, exit without answering. `learn` waits until
+the program exits, for at most `--timeout` in all. Any state that it has printed by then is a leftover
+answer, with or without a line end, and nothing is published. Other output, any exit code and never
+exiting are all fine.
 
 ## What's proved
 
@@ -132,7 +134,7 @@ The proofs take three things as given:
 - That a manual is never left beside another run's table, whether the disk fails, the power is cut or
   two runs save at once.
 - That the same seed gives the same manual, and that an attached program is driven as described above,
-  is refused if it answers too often, and is killed afterward.
+  is refused if it answers too often, is given time to exit, and is killed afterward.
 
 ## What's checked as it runs
 

@@ -74,13 +74,44 @@ pub Attached is Processor {
   fn finish(edit self) -> Processor.finish {
     Net.close(@input)
 
-    // It has answered every step, so it's free to end in any other way, or not to end at all.
-    has_more = tasks.limit_waits(@timeout, () => @output.next_line(edit @lines)) catch _ { false }
-    if has_more and protocol.parse_outcome(@lines.line()) is not none {
+    var rest = read_ahead(edit @lines), has_leftover = false
+
+    // It has answered every step, so it's free to print other things, and to end as it likes or not
+    // at all. There may be no end to them, so only enough is kept for a state that's been begun.
+    tasks.limit_waits(@timeout, () => {
+      loop {
+        match Net.read(@output, edit rest, most_answer_bytes) {
+          :ok(_) => {}
+          :closed | :malformed | :timed_out | :canceled => break
+        }
+
+        if rest.size > 2 * most_answer_bytes {
+          has_leftover = has_leftover or protocol.has_state(rest)
+          rest.remove_range(0, rest.size - most_answer_bytes)
+        }
+      }
+
+      _ = exec.wait_and_kill_leftovers(@child)
+    })
+
+    if has_leftover or protocol.has_state(rest) {
       return :broken("it gave more answers than steps")
     }
 
     :finished
+  }
+}
+
+// Returns the bytes that were read along with the last line, and come after it.
+fn read_ahead(edit lines: streams.LineReader) -> List<u8> {
+  var bytes = List<u8>(), nothing_more = List<u8>()
+  loop {
+    has_line = lines.next_from_buffer(edit nothing_more, ended: true) catch _ {
+      panic("one read is much shorter than the longest answer")
+    }
+
+    if not has_line { return bytes }
+    bytes.extend(lines.line_with_ending())
   }
 }
 

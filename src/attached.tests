@@ -1,4 +1,5 @@
 import exec { FakeExec, FakeStreams, Script, ScriptStep, Scripts }
+import sim
 import ./machine { Memory, Registers }
 
 with Exec, Scripts = FakeExec.new(), Net = FakeStreams.new()
@@ -23,7 +24,7 @@ fn Parting.steps(self) -> List<ScriptStep> {
 
 // Takes one step of a program that then follows the script. Returns whether the session ended well,
 // and how long it took to end.
-fn finish_after(ending: [ScriptStep], code: Int = 0) -> (Bool, Duration) {
+fn finish_after(ending: [ScriptStep], code: Int) -> (Bool, Duration) {
   steps: List<ScriptStep> = [:read_until("step\n"), :stdout("{answer}\n")]
   Exec.register("cpu", Script { steps: steps + ending, code })
   var attached = Attached.start("cpu", timeout)
@@ -41,6 +42,7 @@ test "a program has until the timeout to exit, and fails just if it prints a sta
   waits_for_input_to_end: Bool,
   code: u8,
 ) {
+  sim.set_max_delay(0ms)  // The wait is timed exactly.
   var ending: List<ScriptStep> = if waits_for_input_to_end { [:read_to_end] } else { [] }
   var taken = 0s, has_extra_answer = false
   for parting in partings {

@@ -39,6 +39,22 @@ pub fn parse_outcome(line: [u8]) -> Outcome? {
   Outcome { registers, writes }
 }
 
+// Whether there's a state anywhere in a program's output. With no line end before or after it, its
+// first and last numbers may run into other text, so one digit of each will do.
+pub fn has_state(output: [u8]) -> Bool {
+  for line in output.split('\n') {
+    words = line.words().list()
+    for at in 0..words.size {
+      [a, b, x, y, flags, sp, pc, ..] = words[at..] else break
+      if flags.size != 4 { continue }  // This only saves time, which counts against the program's.
+      candidate = [a.last_items(1), b, x, y, flags, sp, pc.first_items(1)].join(" ")
+      if parse_outcome(candidate) is not none { return true }
+    }
+  }
+
+  false
+}
+
 fn parse_byte(digits: [u8]) -> u8? { u8.of(try digits.parse_digits(16)) }
 fn parse_word(digits: [u8]) -> u16? { u16.of(try digits.parse_digits(16)) }
 

@@ -32,3 +32,27 @@ test "a malformed answer is refused" {
 
   expect parse_outcome(line) is none
 }
+
+test "a state is found, whatever is printed around it" (
+  before: List<u8>,
+  registers: Registers,
+  after: List<u8>,
+) {
+  expect has_state(concat([before, registers_text(registers), after]))
+}
+
+test "other output has no state in it" {
+  output = each(
+    "",
+    "goodbye\n",
+    "0 0 0 0 0000 0",
+    "0 0 0 0\n0000 0 0",
+    "1 2 3 4 5 6 7 8 9",
+    "0 100 0 0 0000 0 0",
+    "0 0 0 0 0020 0 0",
+    "steps: 0 0 0 0000 0 0",
+    "0 0 0 0 0000 0 steps",
+  )
+
+  expect not has_state(output)
+}
