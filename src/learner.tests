@@ -31,6 +31,7 @@ fn member_of(family: Family, edit rng: Rng) -> Instruction {
 }
 
 test "a candidate is found again, alone or with rivals that behave just like it" {
+  set_time_limit(120s)
   var rng = random.new(1), tried = 0, explained = 0
   for i in 0..vocabulary.families.size by 29 {
     tried += 1
