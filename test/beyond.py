@@ -33,6 +33,17 @@ def swift(op): return multiply(b, 0) if op == 0x00 else load_constant()
 def stint(op):  # Its 00 skips a byte if A was ff, which the first few experiments seldom show.
     return multiply(b, 2 if a == 0xff else 1) if op == 0x00 else load_constant()
 
+def snipe(op):  # Its 40 to bf are longer for just one value of one byte.
+    global a, b
+    q = (37 * op + 5) & 0xff
+    if 0x40 <= op < 0x80:
+        a = a * b & 0xff
+        return 4 if rd(pc + 1) == q else 2
+    if 0x80 <= op < 0xc0:
+        b = a * b & 0xff
+        return 2 if a == q else 1
+    return load_constant()
+
 step = globals()[sys.argv[1]]
 for line in sys.stdin:
     words, changes = line.split(), {}

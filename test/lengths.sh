@@ -46,7 +46,7 @@ END
 expect_summary_of() {
   printf '#!/bin/sh\nexec python3 "%s" %s\n' "$here/beyond.py" "$1" > "$1.sh"
   chmod +x "$1.sh"
-  expect_summary "$1" --processor "./$1.sh" --experiments 30 --programs 0
+  expect_summary "$1" --processor "./$1.sh" --experiments "${2:-30}" --programs 0
 }
 
 expect_summary_of lark <<'END'
@@ -76,3 +76,11 @@ for name in swift stint; do
 - The emulator wasn't tested on any program.
 END
 done
+
+expect_summary_of snipe 500 <<END
+- Observed steps: 128,000
+- Explained: 128
+- Ambiguous: 0
+- Unexplained: 128 ($(printf '%02x\n' $(seq 64 191) | paste -sd ' ' -))
+- The emulator wasn't tested on any program.
+END
