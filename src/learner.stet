@@ -6,7 +6,7 @@ import ./instruction { Instruction }
 import ./machine { Outcome, State, opcode_count }
 import ./observation { agrees }
 import ./processor { Broken, Processor }
-import ./study { Observation, Study }
+import ./study { Observation, Study, fits }
 import ./vocabulary
 
 // Every step that has been taken got an answer, which is in the study of the opcode that it
@@ -56,6 +56,23 @@ pub spec fn every_step_moved(distance: u16, opcode: Int) -> Bool {
     }
 }
 
+// Whether the first 200 steps left no candidate.
+spec fn was_unexplained_early(history: [Observation]) -> Bool {
+  history.size >= 200 and every candidate: Instruction { not fits(candidate, history[..200]) }
+}
+
+// Whether each of A, B, X, Y and the three bytes after the opcode has had every value.
+spec fn has_every_value(history: [Observation]) -> Bool {
+  every value: u8 {
+    (every i in 0..4 {
+      any seen in history { seen.before.registers.general[i] == value }
+    })
+      and every i in 1..4 {
+        any seen in history { seen.before.code(u16(i)) == value }
+      }
+  }
+}
+
 // Each opcode has its own random numbers, so what one does can't change another's experiments.
 pub fn study_all(experiments: Int, seed: Int) -> List<Study> uses Processor {
   claim if succeeds { has_every_step(result) and has_only_steps(result) }
@@ -63,6 +80,13 @@ pub fn study_all(experiments: Int, seed: Int) -> List<Study> uses Processor {
   // Whatever its verdict, each opcode gets all of its experiments.
   claim if succeeds {
     every study in result { study.observation_count == max(experiments, 0) }
+  }
+
+  // An unexplained opcode's length doesn't rest on some value of a byte having gone untried.
+  claim if succeeds and experiments >= 500 {
+    every study in result {
+      if was_unexplained_early(study.history) { has_every_value(study.history) }
+    }
   }
 
   var studies = List<Study>()
@@ -101,6 +125,9 @@ fn study_opcode(opcode: u8, experiments: Int, edit rng: Rng) -> Study {
   }
 
   claim if succeeds { result.observation_count == max(experiments, 0) }
+  claim if succeeds and experiments >= 500 and was_unexplained_early(result.history) {
+    has_every_value(result.history)
+  }
 
   var study = Study.new(), inseparable_count = 1
   for _ in 0..experiments {

@@ -187,6 +187,35 @@ test "an unexplained opcode gets all of its experiments, and the later ones aren
   expect Processor.load.calls.last()?.args.state != last.before
 }
 
+// Every opcode squares A. It's four bytes long, or five if one of seven bytes has a certain value.
+type Quirky { place: Int, value: u8, state: State? = none }
+
+Quirky is Processor {
+  fn load(edit self, state: State) { @state = state }
+  fn finish(self) -> Processor.finish { :finished }
+
+  fn step(self) -> Processor.step {
+    state = @state else panic("a state was loaded")
+    [a, b, x, y] = state.registers.general
+    bytes = [a, b, x, y, state.code(1), state.code(2), state.code(3)]
+    var registers = state.registers
+    registers.set(:a, a *% a)
+    registers.pc +%= if bytes[@place] == @value { 5 } else { 4 }
+    :stepped(Outcome { registers })
+  }
+}
+
+test "no length is given if one value of one byte changes it" (opcode: u8, value: u8, seed: u32) {
+  for place in 0..7 {
+    var rng = random.new(seed)
+    study = with Processor = Quirky { place, value: value *% 37 +% 5 } {
+      study_opcode(opcode, 500, edit rng)
+    }
+
+    expect study.verdict() == :unexplained and study.observed_length() is none
+  }
+}
+
 test "the Wren" with Processor = Wren.new() {
   verdicts = study_all(200, 1).map(study => study.verdict())
   opcodes = List.filled_by(opcode_count, opcode => opcode)
