@@ -1,9 +1,7 @@
 # Notes
 
 ## Open questions
-- **Has an unexplained opcode a length if it doesn't always move PC equally far?** Not here. A branch
-  or a skip that's outside the vocabulary has none, since its page would contradict some of its steps
-  (rule 1). That includes a withdrawn opcode that moved PC differently only in a test program.
+None.
 
 ## Rules that must always hold
 1. Nothing in the manual contradicts anything that the processor was seen to do, in an experiment
@@ -58,6 +56,9 @@
   candidates out.
 - An unexplained opcode, withdrawn or not, has a length if every step of it moved PC forward by the same
   1 to 8 bytes, wrapping at 16 bits. It's still unexplained in the counts, the opcode map and table.json.
+  A branch or a skip has none, even if it moved PC differently only in a test program.
+- The experiments that try every value of an unexplained opcode's bytes are its 201st to 456th. The rest
+  of each one's state is drawn as usual, and no other experiment or test program depends on them.
 - Such an opcode's page begins with `- Length: 3`. The summary lists them in order, directly after
   `- Unexplained:`, and leaves that line out if there are none.
 - A page shows at most six groups of survivors, and counts the rest. The table has them all.

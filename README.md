@@ -55,8 +55,14 @@ step. A description that fails there is withdrawn, and the test starts again.
 
 "Explained" means that one candidate fits all that was seen. A quirk that no experiment or program
 set off can still be missed, and more of each makes that less likely. With the default options, one
-that needs particular values in two registers at once usually is. The same goes for an unexplained
-opcode's length: a jump that was never seen to be taken leaves it standing.
+that needs particular values in two registers at once usually is.
+
+Test programs don't run an unexplained opcode, so its length gets a check of its own. Given 500
+experiments or more, an opcode that's unexplained by its 200th is tried with every value of each of A,
+B, X, Y and the three bytes after it, though not in every combination. A length can still be false if
+the exception needs two things at once, such as a value and a flag, or a particular SP, PC or other byte
+of memory. With fewer experiments, or for an opcode that's unexplained only later or is withdrawn, one
+value of one byte can be missed too.
 
 ## Studying your own processor
 
@@ -86,7 +92,8 @@ fits a step if it predicts every register, every flag and all 65,536 bytes of me
   verdicts come from the same steps.
 - An opcode is ambiguous only if at least two candidates fit. They may be synonyms.
 - An unexplained opcode has a length just when all its steps moved PC forward by the same 1 to 8 bytes.
-  Test programs don't run an opcode that's unexplained, so only more experiments make its length surer.
+- Given 500 experiments or more, an opcode that no candidate fits after 200 has steps on record with
+  every value of each of A, B, X, Y and the three bytes after it.
 - Every step is recorded under its opcode, with the state that it started from and the processor's
   answer. Only writes that change nothing are left out.
 - Every opcode has as many experiments on record as any other, whatever its verdict. That this is the

@@ -53,6 +53,25 @@ pub fn draw_state(opcode: u8, edit rng: Rng) -> State {
   State { registers, memory }
 }
 
+// A sweep has 256 turns, in which each of A, B, X, Y and the three bytes after the opcode counts
+// through every value. They start this far apart, so that none is always equal to another.
+pub const sweep_starts: [u8; 7] = [0x00, 0x25, 0x4b, 0x72, 0x9a, 0xc3, 0xed]
+
+pub spec fn is_turn_of_sweep(state: State, turn: u8) -> Bool {
+  (every i in 0..4 { state.registers.general[i] == sweep_starts[i] +% turn })
+    and every i in 1..4 { state.code(u16(i)) == sweep_starts[3 + i] +% turn }
+}
+
+// It uses the same random numbers as `draw_state`, so a sweep changes no later experiment.
+pub fn sweep_state(opcode: u8, turn: u8, edit rng: Rng) -> State {
+  claim result.opcode() == opcode and is_turn_of_sweep(result, turn)
+
+  var state = draw_state(opcode, edit rng)
+  for i in 0..4 { state.registers.general[i] = sweep_starts[i] +% turn }
+  for i in 1..4 { state.memory.plant(state.registers.pc +% u16(i), sweep_starts[3 + i] +% turn) }
+  state
+}
+
 // Only one state in about 450 shows whether counting a word down sets a flag at zero. With this
 // many proposals the search doesn't miss that, which would leave a plain `DEC XY` ambiguous.
 const most_proposals = 16_384

@@ -9,6 +9,10 @@ import ./processor { Broken, Processor }
 import ./study { Observation, Study, fits }
 import ./vocabulary
 
+// An opcode that's unexplained after this many experiments gets a sweep, if it has enough in all.
+const experiments_before_sweep = 200
+const least_experiments_for_sweep = 500
+
 // Every step that has been taken got an answer, which is in the study of the opcode that it
 // executed.
 pub spec fn has_every_step(studies: [Study]) -> Bool {
@@ -105,7 +109,8 @@ pub fn study_all(experiments: Int, seed: Int) -> List<Study> uses Processor {
 }
 
 // Experiments go first to separating the survivors. The rest try to refute what's left, since the
-// last survivor is only right if the opcode is in the vocabulary at all.
+// last survivor is only right if the opcode is in the vocabulary at all. If it isn't, a sweep tries
+// to refute its length, which no test program will.
 fn study_opcode(opcode: u8, experiments: Int, edit rng: Rng) -> Study {
   // Each step starts from a state that was loaded for it.
   claim before watch_step(_, before) {
@@ -129,13 +134,28 @@ fn study_opcode(opcode: u8, experiments: Int, edit rng: Rng) -> Study {
     has_every_value(result.history)
   }
 
-  var study = Study.new(), inseparable_count = 1
-  for _ in 0..experiments {
+  var study = Study.new(), inseparable_count = 1, is_swept = false
+  for done in 0..experiments {
     // So far, there's been one load for each step.
     invariant Processor.load.calls.size == watch_step.calls.size and watch_step never failed
 
+    // Once it's due, a sweep has either been kept up or was never called for.
+    invariant study.history.size == done
+    invariant if is_swept {
+      done > 200 and experiments >= 500 and has_swept(study.history[200..min(done, 456)])
+    } else {
+      done <= 200 or experiments < 500 or not was_unexplained_early(study.history)
+    }
+
+    if done == experiments_before_sweep and experiments >= least_experiments_for_sweep {
+      is_swept = study.survivors.is_empty()
+      prove is_swept or fits(study.survivors[0].first_member(), study.history)
+    }
+
     var chosen: State? = none
-    if study.survivor_count > 1 and study.survivor_count != inseparable_count {
+    if is_swept and u8.of(done - experiments_before_sweep) is some(turn) {
+      chosen = experiment.sweep_state(opcode, turn, edit rng)
+    } else if study.survivor_count > 1 and study.survivor_count != inseparable_count {
       chosen = experiment.separating_state(study.survivors, opcode, edit rng)
       if chosen is none { inseparable_count = study.survivor_count }
     }
@@ -145,7 +165,32 @@ fn study_opcode(opcode: u8, experiments: Int, edit rng: Rng) -> Study {
     _ = watch_step(edit study, before)
   }
 
+  if is_swept {
+    proof sweep_has_every_value(study.history)
+  }
+
   study
+}
+
+spec fn has_swept(steps: [Observation]) -> Bool {
+  every turn, seen in steps { experiment.is_turn_of_sweep(seen.before, u8.wrap(turn)) }
+}
+
+proof fn sweep_has_every_value(history: [Observation]) {
+  require history.size >= 456, has_swept(history[200..456])
+  claim has_every_value(history)
+
+  prove every value: u8 {
+    every i in 0..4 {
+      history[200 + Int(value -% experiment.sweep_starts[i])].before.registers.general[i] == value
+    }
+  }
+
+  prove every value: u8 {
+    every i in 1..4 {
+      history[200 + Int(value -% experiment.sweep_starts[3 + i])].before.code(u16(i)) == value
+    }
+  }
 }
 
 // Steps the processor, which has to be in the state `before`. Every step is taken here, so none can

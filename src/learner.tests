@@ -1,4 +1,5 @@
 import ./arithmetic { Binary, FlagRule }
+import ./bench { Bench }
 import ./family { Family }
 import ./instruction { Behavior, Form, Instruction, Length, Pair, Place, WordPlace }
 import ./machine { Memory, Registers }
@@ -214,6 +215,23 @@ test "no length is given if one value of one byte changes it" (opcode: u8, value
 
     expect study.verdict() == :unexplained and study.observed_length() is none
   }
+}
+
+// The states that the Wren is loaded with, to study an opcode.
+fn experiments_on(opcode: u8, experiments: Int) -> List<State> {
+  var rng = random.new(1), bench = Bench { fault: :sound }
+  with Processor = Wren.new() {
+    with Processor = edit bench { _ = study_opcode(opcode, experiments, edit rng) }
+  }
+
+  bench.sessions.map(session => session.start)
+}
+
+test "a sweep takes the place of 256 experiments of an unexplained opcode, and changes no others" {
+  (opcode, changed) = each((u8(0x0f), 256), (0x81, 0), (0x98, 0))
+  (without, plenty) = (experiments_on(opcode, 499), experiments_on(opcode, each(500, 600)))
+  expect plenty[..200] == without[..200] and plenty[456..499] == without[456..]
+  expect List.filled_by(499, i => plenty[i] != without[i]).count(differs => differs) == changed
 }
 
 test "the Wren" with Processor = Wren.new() {
