@@ -37,6 +37,16 @@ test "the seed decides the manual" with scenarios {
   })
 }
 
+test "learn saves in a folder whose path ends with a dot" with scenarios {
+  (folder, manual_file) =
+    each(("out/.", "out/manual.md"), ("./.", "manual.md"), ("out//.", "out/manual.md"))
+  with_tool(() => {
+    result = run_command("learn {folder} --experiments 12 --programs 0")
+    expect result.exit_code == 0 and result.stderr == ""
+    expect read_file(manual_file) is some(text) and text.contains(result.stdout)
+  })
+}
+
 test "a bad folder or option is refused" with scenarios {
   with_tool(() => {
     expect run_command("learn file/out").exit_code == 2
