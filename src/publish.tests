@@ -1,5 +1,5 @@
 import system { FakeDisk }
-import server/scenarios { check_concurrent }
+import server/scenarios { CommandResult, check_concurrent, read_file, run_command }
 
 fn contents(name: Str) -> Text? {
   io.read_text("out/{name}") catch io.Error { reason: :missing, .. } { return none }
@@ -76,4 +76,24 @@ test "two runs at once leave the files of one of them" with scenarios {
     autostart: false,
     () => check_concurrent("out first", "out second"),
   )
+}
+
+// Each of these leads from the folder out back to it.
+table Detour | text: Str {
+  slash      | "/"
+  dot        | "/."
+  up_and_in  | "/../out"
+  in_and_up  | "/inner/.."
+}
+
+test "a save is the same however its folder is spelled" (
+  starts_with_dot: Bool,
+  detours: List<Detour>,
+) with scenarios {
+  start = if starts_with_dot { "./out" } else { "out" }
+  folder = start + detours.first_items(6).map(detour => detour.text).join("")
+  scenarios.run(save_as_argument, autostart: false, files: [("out/inner/file", "")], () => {
+    expect run_command("{folder} new") == CommandResult {}
+    expect read_file("out/table.json") == "new table" and read_file("out/manual.md") == "new manual"
+  })
 }
