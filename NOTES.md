@@ -20,6 +20,7 @@ None.
 11. A page and the summary always give the same length for an opcode.
 12. An unexplained opcode's length changes no verdict, and `run` answers just as it would without it.
 13. Nothing is published unless the processor gave exactly one answer to each step.
+14. A path's spelling never changes the result.
 
 ## Other rules
 - Survivors that always behave alike make an opcode ambiguous, so an addition to the vocabulary brings

@@ -110,8 +110,8 @@ Origin is FromText {
 
 data BadInput { reason: Text }
 
-fn learn(folder: Path, options: Learn) -> u8 {
-  io.make_folders(folder)
+fn learn(folder: Setting, options: Learn) -> u8 {
+  io.make_folders("{folder}")
   if options.processor is some(program) {
     with Processor = Attached.start(program.setting(), options.timeout) {
       study_and_publish(folder, options)
@@ -123,7 +123,7 @@ fn learn(folder: Path, options: Learn) -> u8 {
   0
 }
 
-fn study_and_publish(folder: Path, options: Learn) {
+fn study_and_publish(folder: Setting, options: Learn) {
   var studies = learner.study_all(options.experiments, options.seed)
   tried = trial.try_programs(edit studies, options.programs, options.seed)
   processor.finish()
@@ -150,7 +150,7 @@ fn main() -> u8 {
   action = cli.read<Action>("missing-manual") catch e { return cli.report(e) }
   {
     match action {
-      :learn(folder, options) => learn(folder.path(), options)
+      :learn(folder, options) => learn(folder.setting(), options)
       :run(table, program, options) => run(table.path(), program.path(), options)
     }
   } catch e {

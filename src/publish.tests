@@ -1,5 +1,6 @@
+import file_details
 import system { FakeDisk }
-import server/scenarios { CommandResult, check_concurrent, read_file, run_command }
+import server/scenarios { CommandResult, check_concurrent, main_host, read_file, run_command }
 
 fn contents(name: Str) -> Text? {
   io.read_text("out/{name}") catch io.Error { reason: :missing, .. } { return none }
@@ -66,7 +67,7 @@ test "whatever stops a save, there's a table, and no manual but its own"
 fn save_as_argument() -> u8 {
   [folder, age] = Env.args() else panic("the test gives two")
   io.make_folders("{folder}") catch e { return io.report(2, "{e}") }
-  save("{folder}", "{age} table", "{age} manual") catch e { return io.report(2, "{e}") }
+  save(folder, "{age} table", "{age} manual") catch e { return io.report(2, "{e}") }
   0
 }
 
@@ -89,10 +90,19 @@ table Detour | text: Str {
 test "a save is the same however its folder is spelled" (
   starts_with_dot: Bool,
   detours: List<Detour>,
+  has_link: Bool,
 ) with scenarios {
   start = if starts_with_dot { "./out" } else { "out" }
   folder = start + detours.first_items(6).map(detour => detour.text).join("")
   scenarios.run(save_as_argument, autostart: false, files: [("out/inner/file", "")], () => {
+    if has_link {
+      main_host().edit_disk(disk => {
+        with Fs, Disk, FileInfo, FileControl = edit disk {
+          file_details.make_symlink("inner/file", "out/manual.md")
+        }
+      })
+    }
+
     expect run_command("{folder} new") == CommandResult {}
     expect read_file("out/table.json") == "new table" and read_file("out/manual.md") == "new manual"
   })
