@@ -1,0 +1,48 @@
+#!/usr/bin/env python3
+"""Runs the built program, $PROGRAM, with many spellings of its folder and of its processor's program.
+Whether the program starts has to depend only on where the two lie."""
+import itertools, os, subprocess
+
+top = os.path.realpath(".")
+folders = ["work", "work/out", "work/out/below", "work/outer", "apart"]
+for folder in folders:
+    os.makedirs(folder)
+    with open(f"{folder}/cpu", "w") as file:  # It says which copy it is, and then quits.
+        file.write(f"#!/bin/sh\nread load; read step; echo started {folder} >&2\n")
+    os.chmod(f"{folder}/cpu", 0o755)
+os.mkdir("links")
+for i, folder in enumerate(folders):
+    os.symlink(f"{top}/{folder}", f"links/{i}")
+
+def spellings(folder):
+    """Ways to name a folder from work, which is the current one."""
+    near = os.path.relpath(folder, "work")
+    link = f"../links/{folders.index(folder)}"
+    return [near, f"././{near}/", f"{near}//.", f"{top}/./{folder}", f"../links/../{folder}", link]
+
+def learn(*args, path=os.environ["PATH"]):
+    ran = subprocess.run([os.environ["PROGRAM"], "learn", *args], cwd="work", text=True,
+                         capture_output=True, env={**os.environ, "PATH": path}, timeout=60)
+    return ran.returncode, ran.stdout + ran.stderr
+
+def expect(got, wanted, case):
+    assert got == wanted, f"{case}: expected {wanted}, but got {got}"
+
+def started(home):
+    return 3, f"started {home}\nmissing-manual: the processor failed: at opcode 00, it quit\n"
+
+def refused(program):
+    reason = "is in the output folder, or is reached through it, so choose another folder"
+    return 2, f"missing-manual: {program} {reason}\n"
+
+for out, home in itertools.product(["work", "work/out", "apart"], folders):
+    is_inside = f"{home}/".startswith(f"{out}/")
+    for folder in spellings(out):
+        for program in (f"{spelling}/cpu" for spelling in spellings(home)):
+            wanted = refused(program) if is_inside else started(home)
+            expect(learn(folder, "--processor", program), wanted, (folder, program))
+
+        # The PATH finds it, and there's another by that name in the current folder.
+        for path in (f"{top}/{home}:/usr/bin:/bin", f"/usr/bin:/bin:{top}/./{home}/"):
+            wanted = refused("cpu") if is_inside else started(home)
+            expect(learn("--processor=cpu", folder, path=path), wanted, (folder, path))
