@@ -3,16 +3,17 @@
 import io
 
 // Two files can't be replaced in one step. So both are written out in full before either is
-// touched, and the old manual goes before its table does.
+// touched, and the old manual goes before its table does. The folder is as it was typed, since a
+// Path that ends with /. takes on another meaning when a name is added.
 pub fn save(folder: Setting, table: Str, manual: Str) {
   claim before io.stage(_, contents, _) { contents == table.bytes or contents == manual.bytes }
   claim never uses files except [io.lock, io.stage, io.rename, io.remove]
 
-  table_file = path_in(folder, "table.json")
-  manual_file = path_in(folder, "manual.md")
-  table_draft = path_in(folder, ".table.json.draft")
-  manual_draft = path_in(folder, ".manual.md.draft")
-  _lock = io.lock(path_in(folder, ""))
+  table_file: Path = "{folder}/table.json"
+  manual_file: Path = "{folder}/manual.md"
+  table_draft: Path = "{folder}/.table.json.draft"
+  manual_draft: Path = "{folder}/.manual.md.draft"
+  _lock = io.lock("{folder}/")
 
   // A run that was cut short may have left these.
   io.remove(table_draft)
@@ -28,6 +29,3 @@ pub fn save(folder: Setting, table: Str, manual: Str) {
   io.rename(table_draft, table_file)
   io.rename(manual_draft, manual_file)
 }
-
-// Adding the name to a Path instead would give a folder's final /. a meaning of its own.
-fn path_in(folder: Setting, name: Setting) -> Path { "{folder.join_path(name)}" }
