@@ -1,7 +1,15 @@
 # Notes
 
 ## Open questions
-None.
+- **May a program's path go through the output folder and out again,** as in `learn out --processor
+  out/../cpu`? Rule 14 says so, but the runtime won't start a program by such a path, or by any path but
+  the one that was typed, without wider limits. Rule 15 wins here: it's refused as a bad option.
+- **May `learn` read the folders of the PATH?** Rule 15 says not, so it can't see what they hold outside
+  the output folder. That leaves three rough edges, which `may read anything` would remove:
+  - A name is refused if the PATH has such a program in the output folder, even behind another.
+  - If only a link on the PATH leads there, the exit code is 2, but the runtime first prints its own line
+    about `may run`. It does so too for `out/../cpu`, if the output folder was spelled another way.
+  - A name on the PATH that isn't executable looks just like that link, so it also exits with 2.
 
 ## Rules that must always hold
 1. Nothing in the manual contradicts anything that the processor was seen to do, in an experiment
@@ -20,7 +28,9 @@ None.
 11. A page and the summary always give the same length for an opcode.
 12. An unexplained opcode's length changes no verdict, and `run` answers just as it would without it.
 13. Nothing is published unless the processor gave exactly one answer to each step.
-14. A path's spelling never changes the result.
+14. A path's spelling never changes the result. The exceptions are the open questions above.
+15. The command gains no access. It writes only in the output folder, reads only what the command line
+    names, and starts only the processor's program, never from a place that it could write to.
 
 ## Other rules
 - Survivors that always behave alike make an opcode ambiguous, so an addition to the vocabulary brings
@@ -43,6 +53,7 @@ None.
   even if it lies within the instruction. A byte that's only written, or that an untaken jump or return
   would have read, isn't listed.
 - Studying the Wren takes under two seconds.
+- A link to a processor's program counts as in the output folder if either of its ends is.
 - An attached program can't ask for a password at the terminal, since it runs in a process group of
   its own.
 - The flag labeled C is the one that additions and rotations take in, and the compound conditions

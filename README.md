@@ -68,6 +68,9 @@ value of one byte can be missed too.
 
     tmp/main learn out/heron --processor examples/heron.py
 
+The program can't be in or below the output folder, and its path can't go through that folder, as
+`out/../cpu` does. `learn` refuses that as a bad option, before any step, so choose another folder.
+
 The processor needs byte registers A, B, X and Y, flags Z, N, C and V, a 16-bit SP and PC, and 64 KB
 of memory. Its program reads two kinds of line, with numbers in hexadecimal:
 
@@ -140,6 +143,8 @@ The proofs take three things as given:
 - That the test programs are really run, as many as the summary says.
 - That a manual is never left beside another run's table, whether the disk fails, the power is cut or
   two runs save at once.
+- That the spelling of the output folder doesn't matter, and that a processor's program is refused if
+  it's in that folder, and started if it's outside.
 - That the same seed gives the same manual, and that an attached program is driven as described above,
   is refused if it answers too often, is given time to exit, and is killed afterward.
 

@@ -5,6 +5,7 @@ import net { Net }
 import streams
 import tasks
 import ./machine { State }
+import ./placement { Denied }
 import ./processor { Broken, Processor }
 import ./protocol
 
@@ -33,6 +34,7 @@ pub fn Attached.start(program: Setting, timeout: Duration) -> Attached {
   child = match exec.start("{program}", options) {
     :started(started) => started
     :not_runnable => fail Broken { reason: "its program can't be run" }
+    :failed(:denied) => fail Denied {}
     :failed(cause) => fail Broken { reason: "its program didn't start: {cause}" }
   }
 

@@ -68,7 +68,10 @@ pub fn sweep_state(opcode: u8, turn: u8, edit rng: Rng) -> State {
 
   var state = draw_state(opcode, edit rng)
   for i in 0..4 { state.registers.general[i] = sweep_starts[i] +% turn }
-  for i in 1..4 { state.memory.plant(state.registers.pc +% u16(i), sweep_starts[3 + i] +% turn) }
+  for i in 1..4 {
+    state.memory.plant(state.registers.pc +% u16(i), sweep_starts[3 + i] +% turn)
+  }
+
   state
 }
 

@@ -10,6 +10,7 @@ import ./instruction { Instruction }
 import ./learner
 import ./machine { State, memory_size }
 import ./manual
+import ./placement { Denied }
 import ./processor { Broken, Processor }
 import ./publish
 import ./trial
@@ -71,7 +72,14 @@ claim before publish.save(_, table_text, manual_text) {
 }
 
 // Starting the processor's program counts as a use of files.
-claim never uses files except [io.read, io.make_folders, publish.save, Attached.start]
+claim never uses files except [
+  io.read,
+  io.make_folders,
+  publish.save,
+  Attached.start,
+  placement.is_by_way_of,
+  placement.is_plainly_not_executable,
+]
 
 // Works out what an unknown processor's opcodes do, and writes its manual and its emulator.
 type Action =
@@ -113,7 +121,7 @@ data BadInput { reason: Text }
 fn learn(folder: Setting, options: Learn) -> u8 {
   io.make_folders("{folder}")
   if options.processor is some(program) {
-    with Processor = Attached.start(program.setting(), options.timeout) {
+    with Processor = attach(program.setting(), folder, options.timeout) {
       study_and_publish(folder, options)
     }
   } else {
@@ -121,6 +129,22 @@ fn learn(folder: Setting, options: Learn) -> u8 {
   }
 
   0
+}
+
+// Where the program lies is the user's choice, so it's a bad option, and no failure of the
+// processor.
+fn attach(program: Setting, folder: Setting, timeout: Duration) -> Attached {
+  advice = "in the output folder, or is reached through it, so choose another folder"
+  {
+    if placement.is_by_way_of(folder, program) { fail BadInput { reason: "{program} is {advice}" } }
+    Attached.start(program, timeout)
+  } catch Denied(_) {
+    if placement.is_plainly_not_executable(program) {
+      fail Broken { reason: "its program didn't start: access is denied" }
+    }
+
+    fail BadInput { reason: "either {program} isn't executable, or it's {advice}" }
+  }
 }
 
 fn study_and_publish(folder: Setting, options: Learn) {

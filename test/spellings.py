@@ -31,9 +31,10 @@ def expect(got, wanted, case):
 def started(home):
     return 3, f"started {home}\nmissing-manual: the processor failed: at opcode 00, it quit\n"
 
+advice = "in the output folder, or is reached through it, so choose another folder"
+
 def refused(program):
-    reason = "is in the output folder, or is reached through it, so choose another folder"
-    return 2, f"missing-manual: {program} {reason}\n"
+    return 2, f"missing-manual: {program} is {advice}\n"
 
 for out, home in itertools.product(["work", "work/out", "apart"], folders):
     is_inside = f"{home}/".startswith(f"{out}/")
@@ -46,3 +47,22 @@ for out, home in itertools.product(["work", "work/out", "apart"], folders):
         for path in (f"{top}/{home}:/usr/bin:/bin", f"/usr/bin:/bin:{top}/./{home}/"):
             wanted = refused("cpu") if is_inside else started(home)
             expect(learn("--processor=cpu", folder, path=path), wanted, (folder, path))
+
+# A link counts as inside if either of its ends is, and so does a path that goes in and out again.
+os.symlink("../../apart/cpu", "work/out/away")
+os.symlink("../work/out/cpu", "apart/into")
+for program in ["out/away", "../apart/into", "out/../cpu", f"{top}/work/out/../cpu"]:
+    expect(learn("out", "--processor", program), refused(program), program)
+expect(learn("out", "--processor", "away", path=f"{top}/work/out"), refused("away"), "away")
+
+# These can't be seen without the limits speaking first, but they're still bad options.
+for program, path in [("out/away", "/bin"), ("out/../cpu", "/bin"), ("into", f"{top}/apart")]:
+    code, printed = learn(f"{top}/work/out", "--processor", program, path=path)
+    doubtful = f"missing-manual: either {program} isn't executable, or it's {advice}\n"
+    expect((code, printed.splitlines(keepends=True)[-1]), (2, doubtful), program)
+
+# A file that isn't executable is the processor's failure, and the PATH passes over it.
+os.chmod("work/cpu", 0o644)
+failed = "missing-manual: the processor failed: its program didn't start: access is denied\n"
+expect(learn("out", "--processor", "./cpu"), (3, failed), "not executable")
+expect(learn(".", "--processor", "cpu", path=f"{top}/work:{top}/apart"), started("apart"), "passed over")
