@@ -72,7 +72,12 @@ The program can't be in or below the output folder, and its path can't go throug
 `out/../cpu` does. `learn` refuses that as a bad option, before any step, so choose another folder.
 
 The processor needs byte registers A, B, X and Y, flags Z, N, C and V, a 16-bit SP and PC, and 64 KB
-of memory. Its program reads two kinds of line, with numbers in hexadecimal:
+of memory. It must have no state beyond what `load` sets, such as a decimal mode or a pending skip. If it
+has, an opcode that only changes that state is published as `NOP`. The opcodes that the state affects
+take the blame: they're withdrawn after failing in a program, or are unexplained from the start if the
+state outlasts a `load`. If no test sets that off, nothing shows at all.
+
+The processor's program reads two kinds of line, with numbers in hexadecimal:
 
 | Line | What to do |
 |-|-|

@@ -35,6 +35,9 @@ The half carry is the one between bits 3 and 4. A left shift overflows if bit 7 
 "Carry" is always the operation's own, and not what flag C held. "Bit 7 changed" compares the result
 with the byte that was shifted or rotated. A bit test's "memory byte" is its operand in square brackets.
 
+`NOP` means only that nothing visible changed except PC. An opcode that changes hidden state, such as a
+decimal mode, looks the same.
+
 An unexplained opcode's length is how far it moved PC forward, wrapping at 16 bits. It's given only if
 that was the same in every observation, and was 1 to 8. It says nothing of what those bytes mean.
 
