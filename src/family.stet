@@ -122,6 +122,7 @@ pub fn Family.all_agree(self, before: State, after: Outcome) -> Bool {
     every i in 0..4 { kept.rule_sets[i] == @rule_sets[i] }
   }
 
+  // So if that member was kept, the family is whole.
   prove if narrowed is some(kept) and kept.has(dropped) { kept == self }
   prove narrowed == self or (@has(dropped) and not agrees(dropped.execute(before), before, after))
   narrowed == self
