@@ -78,12 +78,13 @@ class Heron:
             self.pc = here
 
 
-def main():
+def serve(processor):
+    """Follows learn's lines until they end. Each load makes a new instance of the class `processor`."""
     for line in sys.stdin:
         if line.startswith("load"):
             _, a, b, x, y, flags, sp, pc, pattern = line.split()
             pattern = bytearray.fromhex(pattern)
-            cpu = Heron(
+            cpu = processor(
                 [int(byte, 16) for byte in (a, b, x, y)],
                 [digit == "1" for digit in flags],
                 int(sp, 16),
@@ -99,4 +100,5 @@ def main():
             print(f"{general} {flags} {cpu.sp:x} {cpu.pc:x}{changes}", flush=True)
 
 
-main()
+if __name__ == "__main__":
+    serve(Heron)

@@ -1,8 +1,6 @@
 #!/bin/sh
-# Runs the built program, $PROGRAM, on three small processors. The Finch has a 6502's habits, and the
-# Gull a 6800's. The Dove has only older ones, each of which a newer candidate nearly or exactly repeats.
-set -eu
-here="$(dirname "$0")"
+# Runs the built program, $PROGRAM, on the Finch, the Gull and the Dove, whose habits differ.
+. "$(dirname "$0")/common.sh"
 
 # Compares what a command prints with standard input.
 expect_output() {
@@ -21,9 +19,8 @@ pages() {
 }
 
 learn() {
-  printf '#!/bin/sh\nexec python3 "%s"\n' "$here/$1.py" > "$1.sh"
-  chmod +x "$1.sh"
-  expect_output "$PROGRAM" learn "$1" --processor "./$1.sh" --experiments 200 --programs 0 <<'END'
+  use_processor "$1"
+  expect_output "$PROGRAM" learn "$1" --processor ./cpu --experiments 200 --programs 0 <<'END'
 - Observed steps: 51,200
 - Explained: 256
 - Ambiguous: 0
@@ -138,6 +135,7 @@ END
 
 # The emulator also runs whole programs as they do.
 for name in finch gull dove; do
-  "$PROGRAM" learn $name --processor ./$name.sh --experiments 100 --programs 300 > out
+  use_processor $name
+  "$PROGRAM" learn $name --processor ./cpu --experiments 100 --programs 300 > out
   grep -qF 'Explained: 256' out && grep -qF 'steps of 256 opcodes.' out || { cat out; exit 1; }
 done

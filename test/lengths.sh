@@ -1,7 +1,6 @@
 #!/bin/sh
 # Runs the built program, $PROGRAM, on processors whose unexplained opcodes move PC in different ways.
-set -eu
-here="$(dirname "$0")"
+. "$(dirname "$0")/common.sh"
 
 # Compares the summary with standard input, both as it's printed and in the manual. The unexplained
 # pages have to give just the lengths that it lists.
@@ -44,9 +43,8 @@ A=2a B=00 X=00 Y=00 SP=0000 PC=0002 flags=----
 END
 
 expect_summary_of() {
-  printf '#!/bin/sh\nexec python3 "%s" %s\n' "$here/beyond.py" "$1" > "$1.sh"
-  chmod +x "$1.sh"
-  expect_summary "$1" --processor "./$1.sh" --experiments "${2:-30}" --programs 0
+  use_processor beyond "$1"
+  expect_summary "$1" --processor ./cpu --experiments "${2:-30}" --programs 0
 }
 
 expect_summary_of lark <<'END'
