@@ -2,12 +2,6 @@
 # Runs the built program, $PROGRAM, on the Finch, the Gull and the Dove, whose habits differ.
 . "$(dirname "$0")/common.sh"
 
-# Compares what a command prints with standard input.
-expect_output() {
-  "$@" < /dev/null > out
-  diff - out
-}
-
 # Prints a line for each page that isn't a plain NOP's. The flags are left out if none changes.
 pages() {
   awk '/^## Opcode ..$/ { opcode = $3 }
@@ -20,7 +14,7 @@ pages() {
 
 learn() {
   use_processor "$1"
-  expect_output "$PROGRAM" learn "$1" --processor ./cpu --experiments 200 --programs 0 <<'END'
+  expect_output 0 "$PROGRAM" learn "$1" --processor ./cpu --experiments 200 --programs 0 <<'END'
 - Observed steps: 51,200
 - Explained: 256
 - Ambiguous: 0
@@ -30,7 +24,7 @@ END
 }
 
 learn finch
-expect_output pages finch <<'END'
+expect_output 0 pages finch <<'END'
 01 | opcode | `PC stays where it is`
 02 | opcode, k | `A ← k` | result is zero | bit 7 of result | unchanged | unchanged |
 03 | opcode, k | `X ← k` | result is zero | bit 7 of result | unchanged | unchanged |
@@ -53,7 +47,7 @@ expect_output pages finch <<'END'
 END
 
 printf '\003\001\014\002\125\010\012\014\002\011\001\000\002\000\013' > subroutine.bin
-expect_output "$PROGRAM" run finch/table.json subroutine.bin --origin 0200 <<'END'
+expect_output 0 "$PROGRAM" run finch/table.json subroutine.bin --origin 0200 <<'END'
 Halted after 9 steps
 A=55 B=00 X=01 Y=00 SP=0001 PC=020a flags=----
 [0100]=02
@@ -62,7 +56,7 @@ A=55 B=00 X=01 Y=00 SP=0001 PC=020a flags=----
 END
 
 printf '\002\003\005\000\002\000\022\023\005\020\002\160\007\020\002\016\022\005\022\002\002\005\023\004\177\002\077\022\007\022\002\000\006\000\005\040\020\177\021\001\001\002\077\016\040\001' > pointers.bin
-expect_output "$PROGRAM" run finch/table.json pointers.bin --origin 0200 <<'END'
+expect_output 0 "$PROGRAM" run finch/table.json pointers.bin --origin 0200 <<'END'
 Halted after 25 steps
 A=3f B=00 X=ff Y=7f SP=0000 PC=022d flags=ZNCV
 [0000]=03
@@ -75,7 +69,7 @@ A=3f B=00 X=ff Y=7f SP=0000 PC=022d flags=ZNCV
 END
 
 printf '\000\002\000\022\010\005\060\005\016\002\020\007\060\017\000\000\001' > jump.bin
-expect_output "$PROGRAM" run finch/table.json jump.bin <<'END'
+expect_output 0 "$PROGRAM" run finch/table.json jump.bin <<'END'
 Halted after 10 steps
 A=10 B=00 X=00 Y=00 SP=00ff PC=0010 flags=----
 [000e]=ff
@@ -85,7 +79,7 @@ A=10 B=00 X=00 Y=00 SP=00ff PC=0010 flags=----
 END
 
 learn gull
-expect_output pages gull <<'END'
+expect_output 0 pages gull <<'END'
 01 | opcode | `PC stays where it is`
 02 | opcode, high byte of nn, low byte of nn | `XY ← nn` | all 16 bits of result are zero | bit 15 of result | unchanged | cleared |
 03 | opcode, high byte of nn, low byte of nn | `SP ← nn` | all 16 bits of result are zero | bit 15 of result | unchanged | cleared |
@@ -108,7 +102,7 @@ expect_output pages gull <<'END'
 END
 
 printf '\003\001\000\002\002\040\022\002\002\000\000\013\011\000\100\004\002\001\005\102\007\101\020\020\001\000\000\000\000\000\000\000\000\000\000\014\006\001\010\120\023' > words.bin
-expect_output "$PROGRAM" run gull/table.json words.bin --origin 0200 <<'END'
+expect_output 0 "$PROGRAM" run gull/table.json words.bin --origin 0200 <<'END'
 Halted after 17 steps
 A=80 B=02 X=ff Y=01 SP=0100 PC=0218 flags=-N-V
 [0040]=ff
@@ -119,7 +113,7 @@ A=80 B=02 X=ff Y=01 SP=0100 PC=0218 flags=-N-V
 END
 
 learn dove
-expect_output pages dove <<'END'
+expect_output 0 pages dove <<'END'
 01 | opcode | `PC stays where it is`
 02 | opcode | `SP ← SP - 1; [SP] ← high byte of next; SP ← SP - 1; [SP] ← low byte of next; PC ← XY`
 03 | opcode, d | `SP ← SP - 1; [SP] ← high byte of next; SP ← SP - 1; [SP] ← low byte of next; PC ← here+d`
@@ -137,5 +131,5 @@ END
 for name in finch gull dove; do
   use_processor $name
   "$PROGRAM" learn $name --processor ./cpu --experiments 100 --programs 300 > out
-  grep -qF 'Explained: 256' out && grep -qF 'steps of 256 opcodes.' out || { cat out; exit 1; }
+  expect_text out 'Explained: 256' 'steps of 256 opcodes.'
 done

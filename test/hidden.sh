@@ -2,13 +2,9 @@
 # Runs the built program, $PROGRAM, on a processor that has more state than load sets.
 . "$(dirname "$0")/common.sh"
 
-expect_text() {
-  grep -qF -- "$2" "$1" || { echo "expected '$2' in $1"; exit 1; }
-}
-
 # It shows just as README.md warns, and the manual says how little a NOP promises.
 use_processor decimal_heron
 "$PROGRAM" learn decimal --processor ./cpu --experiments 100 --programs 300 > out
 expect_text out 'Withdrawn after failing in a program: 2 (04 05)'
-expect_text decimal/manual.md '[`NOP`](#opcode-0d)'
-expect_text decimal/manual.md '`NOP` means only that nothing visible changed except PC.'
+expect_text decimal/manual.md '[`NOP`](#opcode-0d)' \
+  '`NOP` means only that nothing visible changed except PC.'

@@ -5,8 +5,7 @@
 use_processor verbose_heron
 
 # It takes about a second.
-timeout 40 "$PROGRAM" learn swept --processor ./cpu --experiments 20 --programs 20 > out ||
-  { echo "learn failed, or was still running after 40 s"; exit 1; }
-grep -qF 'Unexplained: 2 (0c 0e)' out
-grep -qF '[`NOP`](#opcode-0d)' swept/manual.md
+expect_exit 0 timeout 40 "$PROGRAM" learn swept --processor ./cpu --experiments 20 --programs 20
+expect_text out 'Unexplained: 2 (0c 0e)'
+expect_text swept/manual.md '[`NOP`](#opcode-0d)'
 [ "$(sed -n '/^## Opcode 0e$/,/^## Opcode 0f$/p' swept/manual.md | grep -o ']=' | wc -l)" -eq 65536 ]

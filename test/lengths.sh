@@ -5,13 +5,12 @@
 # Compares the summary with standard input, both as it's printed and in the manual. The unexplained
 # pages have to give just the lengths that it lists.
 expect_summary() {
-  "$PROGRAM" learn "$@" < /dev/null > out
-  diff - out
+  expect_output 0 "$PROGRAM" learn "$@"
   sed -n '3,/^$/{/./p;}' "$1/manual.md" | diff - out
   on_pages=$(awk '/^## Opcode ..$/ { opcode = $3; getline; getline
     if (/^- Length: /) printf " %s=%s", opcode, $3 }' "$1/manual.md")
   [ "$on_pages" = "$(sed -n 's/^- Lengths of the unexplained://p' out)" ] ||
-    { echo "$1: the pages give$on_pages"; exit 1; }
+    fail "$1: the pages give$on_pages"
 }
 
 expect_summary wren --programs 0 <<'END'
@@ -34,10 +33,7 @@ END
 
 # A length doesn't let the emulator go on.
 printf '\100\052\007\001' > decimal.bin
-code=0
-"$PROGRAM" run wren/table.json decimal.bin > out || code=$?
-[ "$code" = 1 ] || { echo "expected exit code 1, but got $code"; exit 1; }
-diff - out <<'END'
+expect_output 1 "$PROGRAM" run wren/table.json decimal.bin <<'END'
 Stopped at unexplained opcode 07 after 1 step
 A=2a B=00 X=00 Y=00 SP=0000 PC=0002 flags=----
 END
