@@ -1,7 +1,7 @@
 #!/usr/bin/env python3
 """Runs the built program, $PROGRAM, with many spellings of its folder and of its processor's program.
 Whether the program starts has to depend only on where the two lie."""
-import itertools, os, subprocess
+import glob, itertools, os, pathlib, shutil, subprocess
 
 top = os.path.realpath(".")
 folders = ["work", "work/out", "work/out/below", "work/outer", "apart"]
@@ -21,9 +21,11 @@ def spellings(folder):
     return [near, f"././{near}/", f"{near}//.", f"{top}/./{folder}", f"../links/../{folder}", link]
 
 def learn(*args, path=os.environ["PATH"]):
+    """Returns the exit code and the messages. Only a run that succeeds may print a summary."""
     ran = subprocess.run([os.environ["PROGRAM"], "learn", *args], cwd="work", text=True,
                          capture_output=True, env={**os.environ, "PATH": path}, timeout=60)
-    return ran.returncode, ran.stdout + ran.stderr
+    expect(ran.stdout != "", ran.returncode == 0, args)
+    return ran.returncode, ran.stderr
 
 def expect(got, wanted, case):
     assert got == wanted, f"{case}: expected {wanted}, but got {got}"
@@ -66,3 +68,19 @@ os.chmod("work/cpu", 0o644)
 failed = "missing-manual: the processor failed: its program didn't start: access is denied\n"
 expect(learn("out", "--processor", "./cpu"), (3, failed), "not executable")
 expect(learn(".", "--processor", "cpu", path=f"{top}/work:{top}/apart"), started("apart"), "passed over")
+
+# None of those runs published anything.
+expect(glob.glob("**/manual.md", recursive=True), [], "published")
+
+# A real processor is studied to the end, with the same files however it's named.
+shutil.copy(pathlib.Path(__file__).parent / "../examples/heron.py", "work")
+
+def files_from(program, folder):
+    brief = ["--experiments", "10", "--programs", "0"]
+    path = f"{top}/work:{os.environ['PATH']}"
+    expect(learn(folder, "--processor", program, *brief, path=path), (0, ""), program)
+    return {file.name: file.read_bytes() for file in pathlib.Path("work", folder).iterdir()}
+
+plain = files_from("../work/heron.py", "plain")
+for program, folder in [("././heron.py", "dotted"), ("heron.py", "named")]:
+    assert files_from(program, folder) == plain, f"{program}: the files differ"
