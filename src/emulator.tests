@@ -1,27 +1,19 @@
-import ./arithmetic { FlagRule, RuleSet }
-import ./family { Family }
-import ./instruction { Behavior, Form, Instruction, Length, Pair }
+import ./arithmetic { FlagRule }
+import ./instruction { Instruction, Pair }
 import ./machine { Memory, Pattern, Registers }
+import ./samples { family_of, instruction_of }
 import ./vocabulary
-
-fn plain(behavior: Behavior, length: Length) -> Instruction {
-  Instruction { form: Form { behavior, length } }
-}
-
-fn family_of(behavior: Behavior, rules: [FlagRule]) -> Family {
-  Family { form: Form { behavior, length: 1 }, rule_sets: [RuleSet.of(rules); 4] }
-}
 
 fn small_table() -> Table {
   increments: Survivors = [
-    family_of(:unary(:increment, :register(:y)), [:unchanged]),
-    family_of(:increment_pair(Pair { high: :x, low: :y }), [:unchanged]),
+    family_of(:unary(:increment, :register(:y))),
+    family_of(:increment_pair(Pair { high: :x, low: :y })),
   ]
 
   var opcodes = List.filled(opcode_count, Verdict.unexplained)
-  opcodes[0] = :explained(plain(:halt, 1))
-  opcodes[1] = :explained(plain(:unary(:increment, :memory(:zero_page(none))), 2))
-  opcodes[2] = :explained(plain(:count_down(:b, :relative_to_next), 2))
+  opcodes[0] = :explained(instruction_of(:halt, 1))
+  opcodes[1] = :explained(instruction_of(:unary(:increment, :memory(:zero_page(none))), 2))
+  opcodes[2] = :explained(instruction_of(:count_down(:b, :relative_to_next), 2))
   opcodes[3] = :ambiguous(increments)
   opcodes[4] = :ambiguous([family_of(:unary(:increment, :register(:a)), [:cleared, :negative])])
   Table { opcodes }
@@ -72,20 +64,23 @@ test "every candidate in the vocabulary reads back from a table" {
   var table = small_table()
   table.opcodes[9] = :ambiguous(vocabulary.families)
   for i, rule in FlagRule.all {
-    flag_rules = [rule, :set, :zero, :carry]
-    table.opcodes[10 + i] = :explained(Instruction { ..plain(:nothing, 3), flag_rules })
+    flag_rules: [FlagRule; 4] = [rule, :set, :zero, :carry]
+    table.opcodes[10 + i] = :explained(instruction_of(:nothing, 3, flag_rules))
   }
 
   expect json.decode_strict<Table>(table.text()) == table
 }
 
 test "a jump to itself is a halt, unless it changes something" {
-  jump = plain(:jump(:always, :relative_to_opcode), 2)
+  jump = instruction_of(:jump(:always, :relative_to_opcode), 2)
   (instruction, expected) = each(
     (jump, Run { steps: 1, stop: :halted }),
     (Instruction { ..jump, flag_rules: [:set; 4] }, Run { steps: 2, stop: :halted }),
     (Instruction { ..jump, flag_rules: [:toggled; 4] }, Run { steps: 9, stop: :out_of_steps }),
-    (plain(:count_down(:a, :relative_to_opcode), 2), Run { steps: 9, stop: :out_of_steps }),
+    (
+      instruction_of(:count_down(:a, :relative_to_opcode), 2),
+      Run { steps: 9, stop: :out_of_steps },
+    ),
   )
 
   var state = State { registers: Registers {}, memory: Memory { pattern: [0] } }

@@ -1,11 +1,12 @@
 import ./machine { Pattern }
+import ./samples { instruction_of }
 
 const start = Registers { general: [0x10, 0x01, 0x00, 0x03], sp: 0x8000 }
 const xy = Pair { high: :x, low: :y }
 
 fn effect_of(behavior: Behavior, length: Length, code: Pattern) -> Effect {
   state = State { registers: start, memory: Memory { pattern: code } }
-  Instruction { form: Form { behavior, length } }.execute(state)
+  instruction_of(behavior, length).execute(state)
 }
 
 test "each way to name an address" {

@@ -1,9 +1,9 @@
 import ./arithmetic { Binary, FlagRule }
 import ./bench { Bench }
-import ./family { Family }
-import ./instruction { Behavior, Form, Instruction, Length, Pair, Place, WordPlace }
+import ./instruction { Behavior, Form, Instruction, Pair, Place, WordPlace }
 import ./machine { Memory, Registers }
 import ./observation { agrees }
+import ./samples { instruction_of, member_of }
 import ./verdict { Verdict }
 import ./vocabulary
 import ./wren { Wren }
@@ -20,15 +20,6 @@ Planted is Processor {
 fn verdict_on(hidden: Instruction, experiments: Int, edit rng: Rng) -> Verdict {
   state = State { registers: Registers {}, memory: Memory { pattern: [0] } }
   with Processor = Planted { hidden, state } { study_opcode(0x42, experiments, edit rng).verdict() }
-}
-
-fn member_of(family: Family, edit rng: Rng) -> Instruction {
-  var member = Instruction { form: family.form }
-  for i, rule_set in family.rule_sets {
-    member.flag_rules[i] = rule_set.rules()[rng.below(rule_set.size())]
-  }
-
-  member
 }
 
 test "a candidate is found again, alone or with rivals that behave just like it" {
@@ -79,27 +70,22 @@ test "an instruction that's left out as a synonym is still described" {
 
   var rng = random.new(1)
   for rules in FlagRule.all.chunks(4) {
-    var hidden = Instruction { form: Form { behavior, length: 2 } }
+    var hidden = instruction_of(behavior, 2)
     hidden.flag_rules[..rules.size].copy_from(rules)
     expect verdict_on(hidden, 100, edit rng) != :unexplained
   }
 }
 
-fn planted(behavior: Behavior, length: Length, flag_rules: [FlagRule; 4]) -> Instruction {
-  Instruction { form: Form { behavior, length }, flag_rules }
-}
-
-const kept: [FlagRule; 4] = [:unchanged; 4]
 const xy = Pair { high: :x, low: :y }
 const yx = Pair { high: :y, low: :x }
 
 test "an old description is kept, though a new candidate is nearly always the same" {
   hidden = each(
-    planted(:decrement_pair(yx), 1, [:cleared; 4]),
-    planted(:increment_pair(xy), 1, [:cleared; 4]),
-    planted(:load_sp(:high_first), 3, [:cleared; 4]),
-    planted(:call(:greater, :indirect(:low_first), :full, :low_first), 3, kept),
-    planted(:count_down(:b, :indirect(:high_first)), 3, kept),
+    instruction_of(:decrement_pair(yx), 1, [:cleared; 4]),
+    instruction_of(:increment_pair(xy), 1, [:cleared; 4]),
+    instruction_of(:load_sp(:high_first), 3, [:cleared; 4]),
+    instruction_of(:call(:greater, :indirect(:low_first), :full, :low_first), 3),
+    instruction_of(:count_down(:b, :indirect(:high_first)), 3),
   )
 
   for seed in 0..40 {
@@ -119,56 +105,62 @@ test "of two synonyms, the one that's preferred is the description" {
   bit_test = Behavior.binary(:test_bits, :register(:b), :place(byte))
   bits: [FlagRule; 4] = [:unchanged, :memory_bit_7, :unchanged, :memory_bit_6]
   (hidden, preferred) = each(
-    (planted(bit_test, 2, [:memory_bit_7; 4]), planted(:unary(:inspect, byte), 2, [:negative; 4])),
-    (planted(bit_test, 2, bits), planted(:binary(:test_bits, a, :place(byte)), 2, bits)),
     (
-      planted(:binary(:test_bits, byte, :second_byte), 3, bits),
-      planted(:binary(:test_bits, a, :place(byte)), 3, bits),
+      instruction_of(bit_test, 2, [:memory_bit_7; 4]),
+      instruction_of(:unary(:inspect, byte), 2, [:negative; 4]),
     ),
     (
-      planted(:unary(:shift_left, a), 1, [:sign_changed; 4]),
-      planted(:unary(:shift_left, a), 1, [:overflow; 4]),
+      instruction_of(bit_test, 2, bits),
+      instruction_of(:binary(:test_bits, a, :place(byte)), 2, bits),
     ),
     (
-      planted(:unary(:shift_right, a), 1, [:sign_differs_from_carry; 4]),
-      planted(:unary(:shift_right, a), 1, [:carry; 4]),
+      instruction_of(:binary(:test_bits, byte, :second_byte), 3, bits),
+      instruction_of(:binary(:test_bits, a, :place(byte)), 3, bits),
     ),
     (
-      planted(:call_less_one(:always, :pair(xy), :full, :low_first), 2, kept),
-      planted(:call(:always, :pair(xy), :full, :low_first), 1, kept),
+      instruction_of(:unary(:shift_left, a), 1, [:sign_changed; 4]),
+      instruction_of(:unary(:shift_left, a), 1, [:overflow; 4]),
     ),
     (
-      planted(:call_less_one(:always, :pair_offset(xy), :full_in_page, :low_first), 3, kept),
-      planted(:call(:always, :pair_offset(xy), :full_in_page, :low_first), 2, kept),
+      instruction_of(:unary(:shift_right, a), 1, [:sign_differs_from_carry; 4]),
+      instruction_of(:unary(:shift_right, a), 1, [:carry; 4]),
     ),
     (
-      planted(:call_less_one(:always, :relative_to_next, :full, :low_first), 3, kept),
-      planted(:call_less_one(:always, :relative_to_next, :full, :low_first), 3, kept),
+      instruction_of(:call_less_one(:always, :pair(xy), :full, :low_first), 2),
+      instruction_of(:call(:always, :pair(xy), :full, :low_first), 1),
     ),
     (
-      planted(:call_less_one(:less, :pair(xy), :full, :low_first), 2, kept),
-      planted(:call_less_one(:less, :pair(xy), :full, :low_first), 2, kept),
-    ),
-    (planted(:load_pair(yx, :low_first), 3, kept), planted(:load_pair(xy, :high_first), 3, kept)),
-    (
-      planted(:move_word(:pair(yx), reversed, 0), 2, zero),
-      planted(:move_word(:pair(xy), word, 0), 2, zero),
+      instruction_of(:call_less_one(:always, :pair_offset(xy), :full_in_page, :low_first), 3),
+      instruction_of(:call(:always, :pair_offset(xy), :full_in_page, :low_first), 2),
     ),
     (
-      planted(:move_word(word, :pair(yx), 0), 2, zero),
-      planted(:move_word(reversed, :pair(xy), 0), 2, zero),
+      instruction_of(:call_less_one(:always, :relative_to_next, :full, :low_first), 3),
+      instruction_of(:call_less_one(:always, :relative_to_next, :full, :low_first), 3),
     ),
     (
-      planted(:move_word(word, :pair(yx), 0), 2, signed),
-      planted(:move_word(word, :pair(yx), 0), 2, signed),
+      instruction_of(:call_less_one(:less, :pair(xy), :full, :low_first), 2),
+      instruction_of(:call_less_one(:less, :pair(xy), :full, :low_first), 2),
+    ),
+    (instruction_of(:load_pair(yx, :low_first), 3), instruction_of(:load_pair(xy, :high_first), 3)),
+    (
+      instruction_of(:move_word(:pair(yx), reversed, 0), 2, zero),
+      instruction_of(:move_word(:pair(xy), word, 0), 2, zero),
     ),
     (
-      planted(:binary(:compare, byte, :place(a)), 2, equal),
-      planted(:binary(:compare, a, :place(byte)), 2, equal),
+      instruction_of(:move_word(word, :pair(yx), 0), 2, zero),
+      instruction_of(:move_word(reversed, :pair(xy), 0), 2, zero),
     ),
     (
-      planted(rotation, 2, [:negative; 4]),
-      planted(rotation, 2, [:negative, :negative, :unchanged, :negative]),
+      instruction_of(:move_word(word, :pair(yx), 0), 2, signed),
+      instruction_of(:move_word(word, :pair(yx), 0), 2, signed),
+    ),
+    (
+      instruction_of(:binary(:compare, byte, :place(a)), 2, equal),
+      instruction_of(:binary(:compare, a, :place(byte)), 2, equal),
+    ),
+    (
+      instruction_of(rotation, 2, [:negative; 4]),
+      instruction_of(rotation, 2, [:negative, :negative, :unchanged, :negative]),
     ),
   )
 
@@ -244,9 +236,8 @@ test "the Wren" with Processor = Wren.new() {
 
   // A - A - C leaves the carry as it was, and A == B can be found from either side.
   expect opcodes.filter(opcode => verdicts[opcode] is :ambiguous(_)) == [0x98, 0xff]
-  expect verdicts[0x0b] == :explained(Instruction {
-    form: Form { behavior: :jump(:always, :indirect_in_page(:low_first)), length: 3 },
-  })
+  expect verdicts[0x0b]
+    == :explained(instruction_of(:jump(:always, :indirect_in_page(:low_first)), 3))
 
   expect verdicts[0x3e] == :explained(Instruction {
     form: Form { behavior: :binary(:compare, :field(2), :second_byte), length: 3 },

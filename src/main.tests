@@ -180,14 +180,20 @@ test "an old flag rule means what it did, even where a new one might be meant" w
   })
 }
 
-// Learns the Wren on a bench, and holds both files against the bench's record. Returns the manual.
-fn audited_manual(fault: Fault, options: Learn) -> Text {
+// Learns the Wren on a bench, and saves in the folder out. Returns the bench, for its record.
+fn learn_on_bench(fault: Fault, options: Learn) -> Bench {
   var bench = Bench { fault }
   io.make_folders("out")
   with Processor = Wren.new() {
     with Processor = edit bench { study_and_publish("out", options) }
   }
 
+  bench
+}
+
+// Holds both files against the bench's record, and returns the manual.
+fn audited_manual(fault: Fault, options: Learn) -> Text {
+  bench = learn_on_bench(fault, options)
   text = io.read_text("out/manual.md")
   audit.expect_all_true(text, json.decode_strict<Table>(io.read("out/table.json")), bench.sessions)
   text
@@ -231,30 +237,17 @@ test "a withdrawn opcode has no length if a program saw it move PC differently"
 test "a processor that quits, however late, leaves the old files as they were"
     with Fs, Disk, FileInfo, FileControl = FakeDisk.new() {
   options = Learn { processor: none, experiments: 20, programs: 5 }
-  var sound = Bench { fault: :sound }
-  io.make_folders("out")
-  with Processor = Wren.new() {
-    with Processor = edit sound { study_and_publish("out", options) }
-    for name in ["table.json", "manual.md"] { io.save("out/{name}", "old") }
-    with Processor = Bench { fault: :quits_after(each(0, 1000, sound.steps - 1)) } {
-      expect study_and_publish("out", options) fails Broken { .. }
-    }
-  }
-
+  sound = learn_on_bench(:sound, options)
+  for name in ["table.json", "manual.md"] { io.save("out/{name}", "old") }
+  expect learn_on_bench(:quits_after(each(0, 1000, sound.steps - 1)), options) fails Broken { .. }
   expect io.read_text("out/table.json") == "old" and io.read_text("out/manual.md") == "old"
 }
 
 test "the options reach both the experiments and the programs"
     with Fs, Disk, FileInfo, FileControl = FakeDisk.new() {
-  io.make_folders("out")
   var programs = List<State>()
   for seed in [5, 6] {
-    var bench = Bench { fault: :sound }
-    options = Learn { processor: none, experiments: 100, programs: 3, seed }
-    with Processor = Wren.new() {
-      with Processor = edit bench { study_and_publish("out", options) }
-    }
-
+    bench = learn_on_bench(:sound, Learn { processor: none, experiments: 100, programs: 3, seed })
     for opcode in [u8(0x81), 0x0f] {
       expect bench.sessions.count(session => session.start.opcode() == opcode) == 100
     }

@@ -1,13 +1,12 @@
 import random { Rng }
 import ./arithmetic { Binary, RuleSet, Unary }
 import ./experiment
-import ./instruction {
-  Address, Behavior, ByteOrder, Form, Instruction, Pair, Place, Stack, WordPlace,
-}
+import ./instruction { Address, Behavior, ByteOrder, Instruction, Pair, Place, Stack, WordPlace }
 import ./learner
 import ./machine { State }
 import ./processor { Processor }
 import ./reader
+import ./samples { instruction_of, member_of, state_from }
 import ./wren { Wren }
 
 with Processor = Wren.new()
@@ -110,7 +109,7 @@ test "an explained page's evidence shows just the memory that its description re
     (:count_down(:a, :indirect(:low_first)), ""),
   )
 
-  instruction = Instruction { form: Form { behavior, length: 3 } }
+  instruction = instruction_of(behavior, 3)
   expect shown_state(state, :explained(instruction)) == state.registers.summary() + shown
   expect shown_state(state, :ambiguous([Family.of(instruction)])) == state.registers.summary()
 }
@@ -118,7 +117,7 @@ test "an explained page's evidence shows just the memory that its description re
 test "a byte that's read twice is shown once" {
   state = State { registers: machine.Registers {}, memory: machine.Memory { pattern: [0] } }
   behavior = Behavior.unary(:increment, :memory(:pointer(:low_first, none)))
-  expect shown_state(state, :explained(Instruction { form: Form { behavior, length: 2 } }))
+  expect shown_state(state, :explained(instruction_of(behavior, 2)))
     .ends_with("flags=---- [0000]=00 [0001]=00")
 }
 
@@ -166,12 +165,7 @@ test "every form in the vocabulary does what its words say" {
   part = each(0..4)
   var rng = random.new(part)
   for i in part..vocabulary.families.size by 4 {
-    family = vocabulary.families[i]
-    var member = Instruction { form: family.form }
-    for flag, set in family.rule_sets {
-      member.flag_rules[flag] = set.rules()[rng.below(set.size())]
-    }
-
+    member = member_of(vocabulary.families[i], edit rng)
     expect_words_to_match(Family.of(member), sixteen_states(edit rng))
   }
 }
@@ -275,14 +269,7 @@ test "a jump's words allow for what the instruction itself changes" {
 // often land on one another or on the instruction.
 fn crowded_state(edit rng: Rng) -> State {
   bytes = List.filled_by(15, _ => [u8(0), 0, 1, 1, 0xfe, 0xff, 0xff][rng.below(7)])
-  var registers = machine.Registers {
-    sp: machine.word(bytes[4], bytes[5]),
-    pc: machine.word(bytes[6], bytes[7]),
-  }
-
-  registers.general.copy_from(bytes[..4])
-  for edit flag in registers.flags { flag = rng.chance(0.5) }
-  State { registers, memory: machine.Memory { pattern: bytes[8..] } }
+  state_from(bytes, edit rng)
 }
 
 test "the words hold where a pointer, a word or the stack wraps or overlaps the instruction" {

@@ -1,6 +1,7 @@
-import ./instruction { Form, Instruction }
+import ./instruction { Instruction }
 import ./machine { Memory, Registers, Write }
 import ./observation { agrees }
+import ./samples { instruction_of }
 
 fn Study.watch(edit self, hidden: Instruction, before: State) {
   @observe(before, hidden.execute(before).outcome())
@@ -22,7 +23,7 @@ test "an outcome that no candidate predicts leaves it unexplained" {
 }
 
 test "it stays ambiguous until each flag has been seen both ways" {
-  halt = Instruction { form: Form { behavior: :halt, length: 1 } }
+  halt = instruction_of(:halt, 1)
   var study = Study.new()
   for fill in [3, 77, 200] { study.watch(halt, state_with([false; 4], u8(fill))) }
   expect study.verdict() is :ambiguous(_) and study.survivor_count == 16

@@ -1,7 +1,8 @@
 import random
 import ./arithmetic { Calculation, FlagRule, rules_that_set }
 import ./instruction { Effect }
-import ./machine { Memory, Registers, State, word }
+import ./machine { Memory, Registers, State }
+import ./samples { state_from }
 
 test "no candidate is in two families" {
   var by_form = Map<Form, List<Family>>()
@@ -211,10 +212,7 @@ fn edgy_state(edit rng: random.Rng) -> State {
   edges: [u8; 8] = [0, 0, 0, 1, 0x7f, 0x80, 0xff, 0xff]
   bytes =
     List.filled_by(69, _ => if rng.chance(0.8) { edges[rng.below(8)] } else { u8.wrap(rng.next()) })
-  var registers = Registers { sp: word(bytes[4], bytes[5]), pc: word(bytes[6], bytes[7]) }
-  registers.general.copy_from(bytes[..4])
-  for edit flag in registers.flags { flag = rng.chance(0.5) }
-  State { registers, memory: Memory { pattern: bytes[8..] } }
+  state_from(bytes, edit rng)
 }
 
 // Every candidate is counted, so none that's been added behaves like any other, new or old.
