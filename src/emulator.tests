@@ -51,7 +51,7 @@ test "a table reads back from its text" {
   expect json.decode_strict<Table>(text) == small_table() and text.lines().size == 258
 }
 
-test "the rules of an ambiguous opcode read as they did before there were more of them" {
+test "an ambiguous opcode's rules are read from a table by their names" {
   names = `["unchanged","cleared","set","toggled","zero","negative","even_parity","carry","no_carry","half_carry","overflow"]`
   saved = `{"ambiguous":[{"form":{"behavior":"nothing","length":1},"rule_sets":[`
     + [names; 4].join(",")

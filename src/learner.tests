@@ -79,7 +79,7 @@ test "an instruction that's left out as a synonym is still described" {
 const xy = Pair { high: :x, low: :y }
 const yx = Pair { high: :y, low: :x }
 
-test "an old description is kept, though a new candidate is nearly always the same" {
+test "an instruction is explained, though another candidate is nearly always the same" {
   hidden = each(
     instruction_of(:decrement_pair(yx), 1, [:cleared; 4]),
     instruction_of(:increment_pair(xy), 1, [:cleared; 4]),

@@ -105,8 +105,8 @@ test "a damaged table is refused" with scenarios {
   })
 }
 
-// These are written as they were before the vocabulary had pointers, words and one-page stacks.
-fn old_table(entries: [(Int, Str, Int, Str)]) -> Text {
+// The text is spelled out, since a table that a user has saved has to run in every later version.
+fn saved_table(entries: [(Int, Str, Int, Str)]) -> Text {
   var opcodes: List<Text> = List.filled(256, `"unexplained"`)
   for (opcode, behavior, length, rules) in entries {
     form = `{"behavior":` + behavior + `,"length":` + "{length}}"
@@ -116,10 +116,10 @@ fn old_table(entries: [(Int, Str, Int, Str)]) -> Text {
   `{"opcodes":[` + opcodes.join(",\n") + "]}"
 }
 
-test "a table from before the vocabulary grew still runs" with scenarios {
+test "a saved table runs a program with calls, a stack and stores" with scenarios {
   kept = `["unchanged","unchanged","unchanged","unchanged"]`
   tested = `["zero","negative","unchanged","unchanged"]`
-  table = old_table([
+  table = saved_table([
     (0x01, `"halt"`, 1, kept),
     (0x06, `{"come_back":["always","full","low_first"]}`, 1, kept),
     (0x09, `{"call":["always",{"absolute":"low_first"},"full","low_first"]}`, 3, kept),
@@ -151,16 +151,16 @@ test "a table from before the vocabulary grew still runs" with scenarios {
   ]
 
   with_tool(() => {
-    write_file("old.json", table)
-    write_file("old.bin", program)
-    expect run_command("run old.json old.bin") == CommandResult {
+    write_file("saved.json", table)
+    write_file("saved.bin", program)
+    expect run_command("run saved.json saved.bin") == CommandResult {
       stdout: "Halted after 10 steps\nA=21 B=21 X=02 Y=ff SP=1000 PC=000d flags=----\n[0ffd]=21\n[0ffe]=0d\n[4003]=21\n",
     }
   })
 }
 
-// `learn` never gave these operations these rules, but a hand could have.
-test "an old flag rule means what it did, even where a new one might be meant" with scenarios {
+// `learn` doesn't give these operations these rules, but a hand could.
+test "a rule for a byte or a sum isn't read as one for a word or a shift" with scenarios {
   rules = `["zero","negative","no_carry","overflow"]`
   (behavior, ending) = each(
     (`{"decrement_pair":{"high":"x","low":"y"}}`, "A=7f B=00 X=ff Y=ff SP=0000 PC=0005 flags=Z-C-"),
@@ -173,7 +173,7 @@ test "an old flag rule means what it did, even where a new one might be meant" w
 
   load = `{"binary":["move",{"register":"a"},"first_byte"]}`
   with_tool(() => {
-    write_file("table", old_table([(0, load, 2, rules), (1, behavior, 3, rules)]))
+    write_file("table", saved_table([(0, load, 2, rules), (1, behavior, 3, rules)]))
     write_file("program", [u8(0), 0x7f, 1, 1, 0x80])
     expect run_command("run table program --steps 2").stdout
       == "Still running after 2 steps\n{ending}\n"

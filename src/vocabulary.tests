@@ -80,20 +80,21 @@ test "the vocabulary's size" {
   expect (families.size, families.sum(family => family.size())) == (59_453, 162_593_926)
 }
 
-// The first vocabulary is the one from before pointers, words and one-page stacks.
-const first_rules = RuleSet.of(FlagRule.all[..=Int(FlagRule.overflow)])
+// The basic candidates are those that are made of just these rules, places, targets, conditions and
+// behaviors. They have no pointers, no moves of words and no one-page stacks.
+const basic_rules = RuleSet.of(FlagRule.all[..=Int(FlagRule.overflow)])
 
-fn was_first_place(place: Place) -> Bool {
+fn is_basic_place(place: Place) -> Bool {
   place is :register(_)
     | :field(_)
     | :memory(:absolute(_, _) | :zero_page(_) | :pair(_) | :stack_offset)
 }
 
-fn was_first_target(target: Target) -> Bool {
+fn is_basic_target(target: Target) -> Bool {
   target is :absolute(_) | :indirect(_) | :pair(_) | :relative_to_next | :relative_to_opcode
 }
 
-fn was_first_condition(condition: Condition) -> Bool {
+fn is_basic_condition(condition: Condition) -> Bool {
   condition is :always
     | :flag(_, _)
     | :less
@@ -104,33 +105,33 @@ fn was_first_condition(condition: Condition) -> Bool {
     | :not_higher
 }
 
-fn was_first(behavior: Behavior) -> Bool {
+fn is_basic(behavior: Behavior) -> Bool {
   match behavior {
     :nothing | :halt | :increment_pair(_) | :decrement_pair(_) | :load_sp(_) => true
     :binary(_, to, :place(from)) | :exchange(to, from) =>
-      was_first_place(to) and was_first_place(from)
-    :binary(_, place, _) | :unary(_, place) => was_first_place(place)
+      is_basic_place(to) and is_basic_place(from)
+    :binary(_, place, _) | :unary(_, place) => is_basic_place(place)
     :push(_, stack) | :pop(_, stack) => stack is :full | :empty
-    :jump(condition, target) => was_first_condition(condition) and was_first_target(target)
-    :count_down(_, target) => was_first_target(target)
+    :jump(condition, target) => is_basic_condition(condition) and is_basic_target(target)
+    :count_down(_, target) => is_basic_target(target)
     :call(condition, target, stack, _) =>
-      was_first_condition(condition) and was_first_target(target) and stack is :full | :empty
-    :come_back(condition, stack, _) => was_first_condition(condition) and stack is :full | :empty
+      is_basic_condition(condition) and is_basic_target(target) and stack is :full | :empty
+    :come_back(condition, stack, _) => is_basic_condition(condition) and stack is :full | :empty
     else => false
   }
 }
 
-fn first_families() -> List<Family> {
+fn basic_families() -> List<Family> {
   families.filter_map(family => {
     var rule_sets = family.rule_sets
-    for edit set in rule_sets { set.bits &= first_rules.bits }
-    if not was_first(family.form.behavior) or rule_sets.any(set => set.is_empty()) { return none }
+    for edit set in rule_sets { set.bits &= basic_rules.bits }
+    if not is_basic(family.form.behavior) or rule_sets.any(set => set.is_empty()) { return none }
     Family { form: family.form, rule_sets }
   })
 }
 
-test "the first vocabulary is all still there" {
-  expect first_families().sum(family => family.size()) == 90_616_410
+test "every basic candidate is in the vocabulary" {
+  expect basic_families().sum(family => family.size()) == 90_616_410
 }
 
 // For each flag, a digest of what it does over some states, for each different thing that it may
@@ -215,10 +216,10 @@ fn edgy_state(edit rng: random.Rng) -> State {
   state_from(bytes, edit rng)
 }
 
-// Every candidate is counted, so none that's been added behaves like any other, new or old.
-test "the additions bring no synonyms" {
+// Every candidate is counted, so one that isn't basic behaves like no other, basic or not.
+test "only basic candidates have synonyms" {
   set_time_limit(120s)
   var rng = random.new(1)
   states = List.filled_by(400, _ => edgy_state(edit rng))
-  expect count_synonyms(families, states) == count_synonyms(first_families(), states)
+  expect count_synonyms(families, states) == count_synonyms(basic_families(), states)
 }
