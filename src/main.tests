@@ -24,6 +24,27 @@ test "learn writes a manual and a table" with scenarios {
   })
 }
 
+test "a short study has an exact summary" with scenarios {
+  with_tool(() => {
+    expect run_command("learn out --experiments 12 --programs 300 --seed 7").stdout.lines() == [
+      "- Observed steps: 31,112",
+      "- Explained: 246",
+      "- Ambiguous: 4 (02 05 98 ff)",
+      "- Unexplained: 6 (07 0f 60 61 62 63)",
+      "- Lengths of the unexplained: 07=1 0f=1 60=2 61=2 62=2 63=2",
+      "- The emulator matched the original on 297 fresh programs: 28,040 steps of 250 opcodes.",
+    ]
+
+    // MOV A, 2a; HALT
+    write_file("last", [u8(0x40), 0x2a, 0x01])
+    expect run_command("run out/table.json last --origin fffd") == CommandResult {
+      stdout: "Halted after 2 steps\nA=2a B=00 X=00 Y=00 SP=0000 PC=ffff flags=----\n",
+    }
+
+    expect run_command("run out/table.json last --origin fffe").exit_code == 2
+  })
+}
+
 test "the seed decides the manual" with scenarios {
   with_tool(() => {
     for (folder, seed) in [("first", 5), ("again", 5), ("other", 6)] {
@@ -105,6 +126,32 @@ test "a damaged table is refused" with scenarios {
   })
 }
 
+fn table_text(opcodes: [Text]) -> Text { `{"opcodes":[` + opcodes.join(",\n") + "]}" }
+
+test "a table that's an opcode short says how many it needs" with scenarios {
+  with_tool(() => {
+    write_file("table", table_text(List.filled(255, `"unexplained"`)))
+    result = run_command("run table file")
+    expect result.exit_code == 2 and result.stdout == "" and result.stderr.contains("256")
+  })
+}
+
+test "run stops where a saved opcode's survivors disagree" with scenarios {
+  kept = `"rule_sets":[["unchanged"],["unchanged"],["unchanged"],["unchanged"]]`
+  inc_y = `{"form":{"behavior":{"unary":["increment",{"register":"y"}]},"length":1},`
+  inc_xy = `{"form":{"behavior":{"increment_pair":{"high":"x","low":"y"}},"length":1},`
+  var opcodes: List<Text> = List.filled(256, `"unexplained"`)
+  opcodes[0] = `{"ambiguous":[` + inc_y + kept + "}," + inc_xy + kept + "}]}"
+  with_tool(() => {
+    write_file("table", table_text(opcodes))
+    write_file("zero", [u8(0)])
+    expect run_command("run table zero") == CommandResult {
+      exit_code: 1,
+      stdout: "Stopped at ambiguous opcode 00, whose survivors disagree here, after 255 steps\nA=00 B=00 X=00 Y=ff SP=0000 PC=00ff flags=----\n",
+    }
+  })
+}
+
 // The text is spelled out, since a table that a user has saved has to run in every later version.
 fn saved_table(entries: [(Int, Str, Int, Str)]) -> Text {
   var opcodes: List<Text> = List.filled(256, `"unexplained"`)
@@ -113,7 +160,7 @@ fn saved_table(entries: [(Int, Str, Int, Str)]) -> Text {
     opcodes[opcode] = `{"explained":{"form":` + form + `,"flag_rules":` + rules + "}}"
   }
 
-  `{"opcodes":[` + opcodes.join(",\n") + "]}"
+  table_text(opcodes)
 }
 
 test "a saved table runs a program with calls, a stack and stores" with scenarios {

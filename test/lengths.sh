@@ -38,9 +38,10 @@ Stopped at unexplained opcode 07 after 1 step
 A=2a B=00 X=00 Y=00 SP=0000 PC=0002 flags=----
 END
 
+# expect_summary_of NAME [EXPERIMENTS] [PROGRAMS]
 expect_summary_of() {
   use_processor beyond "$1"
-  expect_summary "$1" --processor ./cpu --experiments "${2:-30}" --programs 0
+  expect_summary "$1" --processor ./cpu --experiments "${2:-30}" --programs "${3:-0}"
 }
 
 expect_summary_of lark <<'END'
@@ -70,6 +71,16 @@ for name in swift stint; do
 - The emulator wasn't tested on any program.
 END
 done
+
+expect_summary_of stilt 20 4 <<'END'
+- Observed steps: 6,471
+- Explained: 255
+- Ambiguous: 0
+- Unexplained: 1 (00)
+- Lengths of the unexplained: 00=2
+- Withdrawn after failing in a program: 1 (00)
+- The emulator matched the original on 4 fresh programs: 800 steps of 247 opcodes.
+END
 
 expect_summary_of snipe 500 <<END
 - Observed steps: 128,000

@@ -69,6 +69,12 @@ failed = "missing-manual: the processor failed: its program didn't start: access
 expect(learn("out", "--processor", "./cpu"), (3, failed), "not executable")
 expect(learn(".", "--processor", "cpu", path=f"{top}/work:{top}/apart"), started("apart"), "passed over")
 
+# So is one that's missing or is a folder, unless it's named inside the output folder.
+missing = "missing-manual: the processor failed: its program didn't start: no such file or folder\n"
+for program, wanted in [("./none", (3, missing)), ("none", (3, missing)), ("./outer", (3, failed)),
+                        ("out/none", refused("out/none"))]:
+    expect(learn("out", "--processor", program), wanted, program)
+
 # None of those runs published anything.
 expect(glob.glob("**/manual.md", recursive=True), [], "published")
 

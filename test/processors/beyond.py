@@ -1,4 +1,4 @@
-"""Five processors for lengths.sh, each with opcodes that are beyond the vocabulary. The argument names
+"""Six processors for lengths.sh, each with opcodes that are beyond the vocabulary. The argument names
 one of them. All their other opcodes load A with a constant."""
 import sys
 from common import Processor, serve
@@ -69,4 +69,15 @@ class Snipe(Beyond):
         else: super().execute(here, op)
 
 
-serve({"lark": Lark, "pipit": Pipit, "swift": Swift, "stint": Stint, "snipe": Snipe}[sys.argv[1]])
+class Stilt(Beyond):
+    """Once it's running, its 00 also inverts B. Only a test program can show that."""
+
+    is_running = False
+
+    def execute(self, here, op):
+        if op == 0x00 and self.is_running: self.b ^= 255
+        self.is_running = True
+        super().execute(here, op)
+
+
+serve({kind.__name__.lower(): kind for kind in Beyond.__subclasses__()}[sys.argv[1]])
