@@ -5,7 +5,7 @@ import net { Net }
 import streams
 import tasks
 import ./machine { State }
-import ./placement { Denied }
+import ./placement
 import ./processor { Broken, Processor }
 import ./protocol
 
@@ -22,22 +22,12 @@ pub type Attached {
   unsent: Text = "",  // A load has no answer, so it goes out along with the next step.
 }
 
-pub fn Attached.start(program: Setting, timeout: Duration) -> Attached {
-  options = exec.Start {
-    input: :pipe,
-    output: :pipe,
-    error: :inherit,
-    group: :tree(0s),
-    input_permit: exec.any_input(),
-  }
+// Where the program lies is the user's choice, so this is a bad option, and no failure of the
+// processor.
+pub data Misplaced { reason: Text }
 
-  child = match exec.start("{program}", options) {
-    :started(started) => started
-    :not_runnable => fail Broken { reason: "its program can't be run" }
-    :failed(:denied) => fail Denied {}
-    :failed(cause) => fail Broken { reason: "its program didn't start: {cause}" }
-  }
-
+pub fn Attached.start(program: Setting, folder: Setting, timeout: Duration) -> Attached {
+  child = start_or_refuse(program, folder)
   input = Exec.stream(child, :input) else panic("the input is a pipe")
   output = Exec.stream(child, :output) else panic("the output is a pipe")
   Attached {
@@ -46,6 +36,35 @@ pub fn Attached.start(program: Setting, timeout: Duration) -> Attached {
     output,
     lines: streams.LineReader.new_fail_fast(most_answer_bytes),
     timeout,
+  }
+}
+
+// Every reason for refusing a program is here. The folder is the output folder.
+fn start_or_refuse(program: Setting, folder: Setting) -> exec.Child {
+  options = exec.Start {
+    input: :pipe,
+    output: :pipe,
+    error: :inherit,
+    group: :tree(0s),
+    input_permit: exec.any_input(),
+  }
+
+  advice = "in the output folder, or is reached through it, so choose another folder"
+  attempt: exec.StartResult = match placement.locate(program, folder) {
+    :by_way_of_folder => fail Misplaced { reason: "{program} is {advice}" }
+    :out_of_reach => :failed(:denied)
+    :elsewhere => exec.start("{program}", options)
+  }
+
+  match take attempt {
+    :started(child) => child
+    :not_runnable => fail Broken { reason: "its program can't be run" }
+
+    // The limits in package.stet deny a program in the same way as the system does.
+    :failed(:denied) if not placement.is_plainly_not_executable(program) => fail Misplaced {
+      reason: "either {program} isn't executable, or it's {advice}",
+    }
+    :failed(cause) => fail Broken { reason: "its program didn't start: {cause}" }
   }
 }
 

@@ -1,8 +1,11 @@
 import exec { FakeExec, FakeStreams, Script, ScriptStep, Scripts }
+import io
 import sim
+import system { FakeDisk }
 import ./machine { Memory, Registers }
 
 with Exec, Scripts = FakeExec.new(), Net = FakeStreams.new()
+with Fs, Disk, FileInfo, FileControl = FakeDisk.new()
 
 const timeout = 10_500ms
 const answer = "37 0 0 ff 0010 fffe 107"
@@ -27,7 +30,8 @@ fn Parting.steps(self) -> List<ScriptStep> {
 fn finish_after(ending: [ScriptStep], code: Int) -> (Bool, Duration) {
   steps: List<ScriptStep> = [:read_until("step\n"), :stdout("{answer}\n")]
   Exec.register("cpu", Script { steps: steps + ending, code })
-  var attached = Attached.start("cpu", timeout)
+  io.make_folders("out")
+  var attached = Attached.start("cpu", "out", timeout)
   attached.load(State { registers: Registers {}, memory: Memory { pattern: [0] } })
   expect attached.step() is :stepped(_)
   start = Clock.monotonic()

@@ -4,13 +4,12 @@ import cli
 import io
 import json
 import system
-import ./attached { Attached }
+import ./attached { Attached, Misplaced }
 import ./emulator { Table }
 import ./instruction { Instruction }
 import ./learner
 import ./machine { State, memory_size }
 import ./manual
-import ./placement { Denied }
 import ./processor { Broken, Processor }
 import ./publish
 import ./trial
@@ -71,15 +70,8 @@ claim before publish.save(_, table_text, manual_text) {
     and any manual.write(_, _) returned text { text == manual_text }
 }
 
-// Starting the processor's program counts as a use of files.
-claim never uses files except [
-  io.read,
-  io.make_folders,
-  publish.save,
-  Attached.start,
-  placement.is_by_way_of,
-  placement.is_plainly_not_executable,
-]
+// Starting the processor's program counts as a use of files, and so does finding where it lies.
+claim never uses files except [io.read, io.make_folders, publish.save, Attached.start]
 
 // Works out what an unknown processor's opcodes do, and writes its manual and its emulator.
 type Action =
@@ -121,7 +113,7 @@ data BadInput { reason: Text }
 fn learn(folder: Setting, options: Learn) -> u8 {
   io.make_folders("{folder}")
   if options.processor is some(program) {
-    with Processor = attach(program.setting(), folder, options.timeout) {
+    with Processor = Attached.start(program.setting(), folder, options.timeout) {
       study_and_publish(folder, options)
     }
   } else {
@@ -129,22 +121,6 @@ fn learn(folder: Setting, options: Learn) -> u8 {
   }
 
   0
-}
-
-// Where the program lies is the user's choice, so it's a bad option, and no failure of the
-// processor.
-fn attach(program: Setting, folder: Setting, timeout: Duration) -> Attached {
-  advice = "in the output folder, or is reached through it, so choose another folder"
-  {
-    if placement.is_by_way_of(folder, program) { fail BadInput { reason: "{program} is {advice}" } }
-    Attached.start(program, timeout)
-  } catch Denied(_) {
-    if placement.is_plainly_not_executable(program) {
-      fail Broken { reason: "its program didn't start: access is denied" }
-    }
-
-    fail BadInput { reason: "either {program} isn't executable, or it's {advice}" }
-  }
 }
 
 fn study_and_publish(folder: Setting, options: Learn) {
@@ -181,6 +157,7 @@ fn main() -> u8 {
     match e {
       io.Error(reason) => io.report(2, "missing-manual: {reason}")
       BadInput(bad) => io.report(2, "missing-manual: {system.unquoted_line(bad.reason)}")
+      Misplaced(bad) => io.report(2, "missing-manual: {system.unquoted_line(bad.reason)}")
       Broken(broken) =>
         io.report(3, "missing-manual: the processor failed: {system.unquoted_line(broken.reason)}")
     }

@@ -5,19 +5,26 @@ import file_details
 import io
 import unix { Metadata }
 
-// Either the system or those limits kept the program out of reach.
-pub data Denied {}
+pub type Placement =
+  | by_way_of_folder  // It's in or below the output folder, or its path goes through that.
+  | elsewhere         // That includes nowhere, which is left for the start to report.
+  | out_of_reach      // Either the system or those limits denied a look at its path.
 
-// Whether the program is in or below the folder, or its path goes through it. The folder has to
-// exist.
-pub fn is_by_way_of(folder: Setting, program: Setting) -> Bool uses files.read, settings {
+// The folder has to exist.
+pub fn locate(program: Setting, folder: Setting) -> Placement uses files.read, settings {
   spellings: List<Text> = ["{folder}", io.real_path("{folder}")]
-  if not program.contains("/") { return is_on_path_in("{folder}", spellings, program) }
-  if spellings.any(spelling => names_after(spelling, program) is not none) { return true }
-  io.is_within("{program}", "{folder}") catch e {
-    if e.reason is :denied { fail Denied {} }
-    false  // The path leads nowhere, which is left for the start to report.
+  is_by_way_of_folder = if not program.contains("/") {
+    is_on_path_in("{folder}", spellings, program)
+  } else if spellings.any(spelling => names_after(spelling, program) is not none) {
+    true
+  } else {
+    io.is_within("{program}", "{folder}") catch e {
+      if e.reason is :denied { return :out_of_reach }
+      false
+    }
   }
+
+  if is_by_way_of_folder { :by_way_of_folder } else { :elsewhere }
 }
 
 // A name is looked up in the PATH's absolute folders, and a file that can't be examined is passed
