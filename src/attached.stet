@@ -91,39 +91,44 @@ pub Attached is Processor {
   }
 
   // An answer doesn't say which step it's for. If the program gave one too many, each later one was
-  // taken for the next step's, and the last is still unread.
+  // taken for the next step's, and the last is still unread. Apart from that, the program is free
+  // to print what it likes, and to end as it likes or not at all.
   fn finish(edit self) -> Processor.finish {
     Net.close(@input)
-
-    var rest = read_ahead(edit @lines), has_leftover = false
-
-    // It has answered every step, so it's free to print other things, and to end as it likes or not
-    // at all. There may be no end to them, so only enough is kept for a state that's been begun.
+    var rest = LastOutput { window: read_ahead(edit @lines) }
     tasks.limit_waits(@timeout, () => {
-      loop {
-        match Net.read(@output, edit rest, most_answer_bytes) {
-          :ok(_) => {}
-          :closed | :malformed | :timed_out | :canceled => break
-        }
-
-        if rest.size > 2 * most_answer_bytes {
-          has_leftover = has_leftover or protocol.has_state(rest)
-          rest.remove_range(0, rest.size - most_answer_bytes)
-        }
-      }
-
+      rest.drain(@output)
       _ = exec.wait_and_kill_leftovers(@child)
     })
 
-    if has_leftover or protocol.has_state(rest) {
-      return :broken("it gave more answers than steps")
-    }
-
-    :finished
+    if rest.has_state() { :broken("it gave more answers than steps") } else { :finished }
   }
 }
 
-// Returns the bytes that were read along with the last line, and come after it.
+// What a program prints after its last answer. There may be no end to it, so only a window is kept.
+type LastOutput { window: List<u8>, had_state: Bool = false }
+
+// Reads until the output ends or the time is up.
+fn LastOutput.drain(edit self, output: net.ConnId) {
+  loop {
+    match Net.read(output, edit @window, most_answer_bytes) {
+      :ok(_) => if @window.size > 2 * most_answer_bytes { @slide_window() }
+      :closed | :malformed | :timed_out | :canceled => return
+    }
+  }
+}
+
+// Searches the window before dropping its start, and keeps enough for a state that's been begun.
+fn LastOutput.slide_window(edit self) {
+  @had_state = @has_state()
+  @window.remove_range(0, @window.size - most_answer_bytes)
+}
+
+fn LastOutput.has_state(self) -> Bool { @had_state or protocol.has_state(@window) }
+
+// Returns the bytes that were read along with the last line, and come after it. A LineReader only
+// gives them up as lines. So it's offered no new bytes, and is told that its input has ended, which
+// makes it give up an unfinished line too. It can't be used after that.
 fn read_ahead(edit lines: streams.LineReader) -> List<u8> {
   var bytes = List<u8>(), nothing_more = List<u8>()
   loop {
