@@ -12,6 +12,7 @@ import ./machine { State, memory_size }
 import ./manual
 import ./processor { Broken, Processor }
 import ./publish
+import ./study { table_of }
 import ./trial
 import ./wren { Wren }
 
@@ -127,7 +128,7 @@ fn study_and_publish(folder: Setting, options: Learn) {
   var studies = learner.study_all(options.experiments, options.seed)
   tried = trial.try_programs(edit studies, options.programs, options.seed)
   processor.finish()
-  publish.save(folder, trial.table_of(studies).text(), manual.write(studies, tried))
+  publish.save(folder, table_of(studies).text(), manual.write(studies, tried))
   Console.print(manual.summary(studies, tried))
 }
 

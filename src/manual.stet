@@ -17,7 +17,7 @@ pub fn write(studies: [Study], trial: Trial) -> Text uses nothing {
   var text =
     "# Processor reference\n\n{summary(studies, trial)}\n\n{opcode_map(verdicts)}\n{legend}"
   for opcode, study in studies {
-    text.add("\n{page(u8(opcode), verdicts[opcode], study, trial.refuted.has(u8(opcode)))}")
+    text.add("\n{page(u8(opcode), verdicts[opcode], study, trial.withdrawn.has(u8(opcode)))}")
   }
 
   text
@@ -47,15 +47,16 @@ pub fn summary(studies: [Study], trial: Trial) -> Text {
     lines.push("- Lengths of the unexplained: {lengths.join(" ")}")
   }
 
-  if not trial.refuted.is_empty() {
-    lines.push("- Withdrawn after failing in a program: {counted(trial.refuted)}")
+  if not trial.withdrawn.is_empty() {
+    lines.push("- Withdrawn after failing in a program: {counted(trial.withdrawn)}")
   }
 
+  tally = trial.last_round
   lines.push(
-    if trial.programs == 0 {
+    if tally.programs == 0 {
       "- The emulator wasn't tested on any program."
     } else {
-      "- The emulator matched the original on {trial.programs.with_noun("fresh program", "fresh programs")}: {trial.steps.with_noun("step", "steps")} of {trial.opcodes_run.size.with_noun("opcode", "opcodes")}."
+      "- The emulator matched the original on {tally.programs.with_noun("fresh program", "fresh programs")}: {tally.steps.with_noun("step", "steps")} of {tally.opcodes_run.size.with_noun("opcode", "opcodes")}."
     }
   )
 

@@ -1,4 +1,5 @@
 // All that is known about one opcode: the candidates that have survived every observation of it.
+import ./emulator { Table }
 import ./family { Family, is_among }
 import ./instruction { Instruction }
 import ./machine { Outcome, State }
@@ -94,4 +95,19 @@ pub fn Study.verdict(self) -> Verdict {
   }
 
   :explained(first)
+}
+
+// The emulator's table, from a study of each opcode. It's both tested and published.
+pub fn table_of(studies: [Study]) -> Table {
+  claim every opcode, study in studies {
+    every candidate: Instruction {
+      result.opcodes[opcode].names(candidate) == fits(candidate, study.history)
+    }
+  }
+
+  claim every verdict in result.opcodes {
+    if verdict is :ambiguous(_) { verdict.names_several() }
+  }
+
+  Table { opcodes: studies.map(study => study.verdict()) }
 }

@@ -2,23 +2,25 @@
 import random { Rng }
 import ./emulator { Table }
 import ./experiment { Palette }
-import ./instruction { Form, Instruction }
+import ./instruction { Form }
 import ./learner { has_gained_steps }
 import ./machine { Memory, State, opcode_count }
 import ./observation { agrees }
 import ./processor { Processor }
-import ./study { Study, fits }
+import ./study { Study, table_of }
 
 const program_size = 1021  // It repeats over all of memory, so a jump always lands in code.
 const steps_per_program = 200
 
-// The counts are of the last round, in which the emulator matched the original at every step.
+// What one round of programs ran, counting the steps at which the emulator matched the original.
+pub data Tally { programs: Int = 0, steps: Int = 0, opcodes_run: Set<u8> = Set() }
+
 pub data Trial {
-  programs: Int = 0,
-  steps: Int = 0,
-  opcodes_run: Set<u8> = Set(),
-  refuted: List<u8> = [],  // These opcodes passed their experiments, and failed in earlier rounds.
+  last_round: Tally = Tally {},  // In this one, the emulator matched at every step.
+  withdrawn: List<u8> = [],      // These passed their experiments, and failed in an earlier round.
 }
+
+data Round { tally: Tally = Tally {}, failed: List<u8> = [] }
 
 // A program's steps are observations too. So a mismatch withdraws that opcode's description, and
 // the table that's left is tried on new programs. Each round but the last withdraws at least one.
@@ -26,48 +28,37 @@ pub fn try_programs(edit studies: List<Study>, programs: Int, seed: Int) -> Tria
   proved require studies.size == opcode_count
   claim if succeeds { has_gained_steps(old studies, studies) }
 
-  var rng = random.stream(seed, opcode_count), refuted = List<u8>()
+  var rng = random.stream(seed, opcode_count), withdrawn = List<u8>()
   loop {
     invariant has_gained_steps(old studies, studies)
 
-    trial = try_round(edit studies, programs, edit rng)
-    if trial.refuted.is_empty() { return Trial { ..trial, refuted: refuted.sorted() } }
-    refuted.extend(trial.refuted)
-  }
-}
-
-pub fn table_of(studies: [Study]) -> Table {
-  claim every opcode, study in studies {
-    every candidate: Instruction {
-      result.opcodes[opcode].names(candidate) == fits(candidate, study.history)
+    round = try_round(edit studies, programs, edit rng)
+    if round.failed.is_empty() {
+      return Trial { last_round: round.tally, withdrawn: withdrawn.sorted() }
     }
-  }
 
-  claim every verdict in result.opcodes {
-    if verdict is :ambiguous(_) { verdict.names_several() }
+    withdrawn.extend(round.failed)
   }
-
-  Table { opcodes: studies.map(study => study.verdict()) }
 }
 
-fn try_round(edit studies: List<Study>, programs: Int, edit rng: Rng) -> Trial {
+fn try_round(edit studies: List<Study>, programs: Int, edit rng: Rng) -> Round {
   proved require studies.size == opcode_count
   claim if succeeds { has_gained_steps(old studies, studies) }
 
-  var table = table_of(studies), trial = Trial {}
+  var table = table_of(studies), round = Round {}
   usable = usable_opcodes(table)
-  if usable.is_empty() { return trial }
+  if usable.is_empty() { return round }
   for index in 0..programs {
     start = draw_program(usable[index % usable.size], usable, edit rng)
     if table.predict(start) is none { continue }
-    trial.programs += 1
-    if run_side_by_side(table, start, edit studies, edit trial) is some(opcode) {
-      trial.refuted.push(opcode)
+    round.tally.programs += 1
+    if run_side_by_side(table, start, edit studies, edit round.tally) is some(opcode) {
+      round.failed.push(opcode)
       table.opcodes[opcode] = studies[opcode].verdict()
     }
   }
 
-  trial
+  round
 }
 
 // The original is loaded once, and then runs on its own state. Returns the opcode at which the two
@@ -76,7 +67,7 @@ fn run_side_by_side(
   table: Table,
   take start: State,
   edit studies: List<Study>,
-  edit trial: Trial,
+  edit tally: Tally,
 ) -> u8? {
   proved require studies.size == opcode_count
   claim if succeeds { has_gained_steps(old studies, studies) }
@@ -105,8 +96,8 @@ fn run_side_by_side(
     effect = table.predict(state) else break
     after = learner.watch_step(edit studies[opcode], state)
     if not agrees(effect, state, after) { return opcode }
-    trial.steps += 1
-    trial.opcodes_run.add(opcode)
+    tally.steps += 1
+    tally.opcodes_run.add(opcode)
     if not emulator.apply(effect, edit state) { break }
   }
 
