@@ -174,6 +174,7 @@ fn shown_state(state: State, verdict: Verdict) -> Text {
 
 fn byte_in_memory(address: u16, value: u8) -> Text { "[{address.hex(4)}]={value.hex(2)}" }
 
+// A clue lists only the writes that changed something, as `learner.watch_step` claims.
 fn changes(clue: Clue) -> Text {
   (before, after) = (clue.before.registers, clue.after.registers)
   var parts = List<Text>()
@@ -186,9 +187,7 @@ fn changes(clue: Clue) -> Text {
   if after.sp != before.sp { parts.push("SP={after.sp.hex(4)}") }
   if after.pc != before.pc { parts.push("PC={after.pc.hex(4)}") }
   if after.flags != before.flags { parts.push("flags={after.flag_letters()}") }
-  for write in clue.after.without_idle_writes(clue.before.memory).writes {
-    parts.push(byte_in_memory(write.address, write.value))
-  }
+  for write in clue.after.writes { parts.push(byte_in_memory(write.address, write.value)) }
 
   if parts.is_empty() { "none" } else { "`{parts.join(" ")}`" }
 }

@@ -129,8 +129,10 @@ test "the evidence doesn't call a write a change unless it was one" {
     value: u8(value),
   })
 
-  after = machine.Outcome { registers: before.registers, writes }
-  expect changes(Clue { before, after, survivors_left: 1 }) == "`[0009]=02`"
+  var study = Study.new()
+  Processor.step.answer_next(:stepped(machine.Outcome { registers: before.registers, writes }))
+  _ = learner.watch_step(edit study, before)
+  expect study.clues.map(clue => changes(clue)) == ["`[0009]=02`"]
 }
 
 // Follows the words for a family in each state, and expects just what its members predict. So it
