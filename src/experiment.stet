@@ -3,6 +3,7 @@ import random { Rng }
 import ./family { Family }
 import ./instruction { Instruction }
 import ./machine { Memory, Registers, State, word }
+import ./study { Study }
 
 // It's prime, so that addresses which differ by a page or a power of two hold different bytes.
 const pattern_size = 61
@@ -53,26 +54,25 @@ pub fn draw_state(opcode: u8, edit rng: Rng) -> State {
   State { registers, memory }
 }
 
-// A sweep has 256 turns, in which each of A, B, X, Y and the three bytes after the opcode counts
-// through every value. They start this far apart, so that none is always equal to another.
-pub const sweep_starts: [u8; 7] = [0x00, 0x25, 0x4b, 0x72, 0x9a, 0xc3, 0xed]
-
-pub spec fn is_turn_of_sweep(state: State, turn: u8) -> Bool {
-  (every i in 0..4 { state.registers.general[i] == sweep_starts[i] +% turn })
-    and every i in 1..4 { state.code(u16(i)) == sweep_starts[3 + i] +% turn }
+// Chooses an opcode's experiments. They go first to separating the survivors. The rest try to
+// refute what's left, since the last survivor is only right if the opcode is in the vocabulary at
+// all.
+pub data Chooser {
+  opcode: u8,
+  // How many survivors there were when a search last failed to separate them. Survivors only ever
+  // go, so the same count means the same ones, and that long search isn't repeated.
+  inseparable_count: Int? = none,
 }
 
-// It uses the same random numbers as `draw_state`, so a sweep changes no later experiment.
-pub fn sweep_state(opcode: u8, turn: u8, edit rng: Rng) -> State {
-  claim result.opcode() == opcode and is_turn_of_sweep(result, turn)
+pub fn Chooser.next_state(edit self, study: Study, edit rng: Rng) -> State {
+  claim result.opcode() == @opcode and @opcode == old @opcode
 
-  var state = draw_state(opcode, edit rng)
-  for i in 0..4 { state.registers.general[i] = sweep_starts[i] +% turn }
-  for i in 1..4 {
-    state.memory.plant(state.registers.pc +% u16(i), sweep_starts[3 + i] +% turn)
+  if study.survivor_count > 1 and study.survivor_count != @inseparable_count {
+    if separating_state(study.survivors, @opcode, edit rng) is some(state) { return state }
+    @inseparable_count = study.survivor_count
   }
 
-  state
+  draw_state(@opcode, edit rng)
 }
 
 // Only one state in about 450 shows whether counting a word down sets a flag at zero. With this
@@ -83,7 +83,7 @@ const panel_size = 16
 
 // Returns a state on which the survivors disagree, so that whatever the processor does rules some
 // out. Returns none if the search finds no such state. It costs no steps of the processor.
-pub fn separating_state(survivors: [Family], opcode: u8, edit rng: Rng) -> State? {
+fn separating_state(survivors: [Family], opcode: u8, edit rng: Rng) -> State? {
   claim if result is some(state) { state.opcode() == opcode }
 
   if survivors.is_empty() { return none }

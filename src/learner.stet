@@ -1,12 +1,13 @@
 // Runs experiments on the processor, one opcode at a time.
 import random { Rng }
-import ./experiment
+import ./experiment { Chooser }
 import ./family { is_among }
 import ./instruction { Instruction }
 import ./machine { Outcome, State, opcode_count }
 import ./observation { agrees }
 import ./processor { Broken, Processor }
 import ./study { Observation, Study, fits }
+import ./sweep { has_every_value }
 import ./vocabulary
 
 // An opcode that's unexplained after this many experiments gets a sweep, if it has enough in all.
@@ -60,21 +61,24 @@ pub spec fn every_step_moved(distance: u16, opcode: Int) -> Bool {
     }
 }
 
+spec fn has_grown_by(count: Int, earlier: [Observation], history: [Observation]) -> Bool {
+  count >= 0 and history.size == earlier.size + count and history[..earlier.size] == earlier
+}
+
+// The history has gained just the experiments that have been run. Each had one load and one step,
+// which executed this opcode and got an answer.
+spec fn has_recorded(earlier: [Observation], history: [Observation], opcode: u8) -> Bool {
+  Processor.load.calls.size == watch_step.calls.size
+    and watch_step never failed
+    and (every seen in history { earlier.has(seen) or was_seen(seen, opcode) })
+    and every watch_step(_, before) returned after {
+      before.opcode() == opcode and history.has(Observation { before, after })
+    }
+}
+
 // Whether the first 200 steps left no candidate.
 spec fn was_unexplained_early(history: [Observation]) -> Bool {
   history.size >= 200 and every candidate: Instruction { not fits(candidate, history[..200]) }
-}
-
-// Whether each of A, B, X, Y and the three bytes after the opcode has had every value.
-spec fn has_every_value(history: [Observation]) -> Bool {
-  every value: u8 {
-    (every i in 0..4 {
-      any seen in history { seen.before.registers.general[i] == value }
-    })
-      and every i in 1..4 {
-        any seen in history { seen.before.code(u16(i)) == value }
-      }
-  }
 }
 
 // Each opcode has its own random numbers, so what one does can't change another's experiments.
@@ -108,9 +112,7 @@ pub fn study_all(experiments: Int, seed: Int) -> List<Study> uses Processor {
   studies
 }
 
-// Experiments go first to separating the survivors. The rest try to refute what's left, since the
-// last survivor is only right if the opcode is in the vocabulary at all. If it isn't, a sweep tries
-// to refute its length, which no test program will.
+// A sweep takes the place of some of the chosen experiments, so every opcode has as many in all.
 fn study_opcode(opcode: u8, experiments: Int, edit rng: Rng) -> Study {
   // Each step starts from a state that was loaded for it.
   claim before watch_step(_, before) {
@@ -134,63 +136,58 @@ fn study_opcode(opcode: u8, experiments: Int, edit rng: Rng) -> Study {
     has_every_value(result.history)
   }
 
-  var study = Study.new(), inseparable_count = 1, is_swept = false
-  for done in 0..experiments {
-    // So far, there's been one load for each step.
-    invariant Processor.load.calls.size == watch_step.calls.size and watch_step never failed
-
-    // Once it's due, a sweep has either been kept up or was never called for.
-    invariant study.history.size == done
-    invariant if is_swept {
-      done > 200 and experiments >= 500 and has_swept(study.history[200..min(done, 456)])
-    } else {
-      done <= 200 or experiments < 500 or not was_unexplained_early(study.history)
-    }
-
-    if done == experiments_before_sweep and experiments >= least_experiments_for_sweep {
-      is_swept = study.survivors.is_empty()
-      prove is_swept or fits(study.survivors[0].first_member(), study.history)
-    }
-
-    var chosen: State? = none
-    if is_swept and u8.of(done - experiments_before_sweep) is some(turn) {
-      chosen = experiment.sweep_state(opcode, turn, edit rng)
-    } else if study.survivor_count > 1 and study.survivor_count != inseparable_count {
-      chosen = experiment.separating_state(study.survivors, opcode, edit rng)
-      if chosen is none { inseparable_count = study.survivor_count }
-    }
-
-    before = chosen else experiment.draw_state(opcode, edit rng)
-    Processor.load(before)
-    _ = watch_step(edit study, before)
+  var study = Study.new(), chooser = Chooser { opcode }
+  if experiments >= least_experiments_for_sweep {
+    run_chosen(edit study, edit chooser, experiments_before_sweep, edit rng)
+    prove study.survivors.is_empty() or fits(study.survivors[0].first_member(), study.history)
+    if study.survivors.is_empty() { run_sweep(edit study, opcode, edit rng) }
   }
 
-  if is_swept {
-    proof sweep_has_every_value(study.history)
-  }
-
+  spec so_far = study.history
+  run_chosen(edit study, edit chooser, experiments - study.observation_count, edit rng)
+  prove every seen in so_far { study.history.has(seen) }
+  prove if has_every_value(so_far) { has_every_value(study.history) }
+  prove if so_far.size >= 200 { study.history[..200] == so_far[..200] }
   study
 }
 
-spec fn has_swept(steps: [Observation]) -> Bool {
-  every turn, seen in steps { experiment.is_turn_of_sweep(seen.before, u8.wrap(turn)) }
+fn run_chosen(edit study: Study, edit chooser: Chooser, count: Int, edit rng: Rng) {
+  claim if succeeds {
+    has_grown_by(max(count, 0), old study.history, study.history)
+  }
+
+  claim chooser.opcode == old chooser.opcode
+
+  for done in 0..count {
+    invariant has_grown_by(done, old study.history, study.history)
+    invariant has_recorded(old study.history, study.history, old chooser.opcode)
+
+    run_experiment(edit study, chooser.next_state(study, edit rng))
+  }
 }
 
-proof fn sweep_has_every_value(history: [Observation]) {
-  require history.size >= 456, has_swept(history[200..456])
-  claim has_every_value(history)
-
-  prove every value: u8 {
-    every i in 0..4 {
-      history[200 + Int(value -% experiment.sweep_starts[i])].before.registers.general[i] == value
-    }
+fn run_sweep(edit study: Study, opcode: u8, edit rng: Rng) {
+  claim if succeeds {
+    has_grown_by(sweep.turn_count, old study.history, study.history)
   }
 
-  prove every value: u8 {
-    every i in 1..4 {
-      history[200 + Int(value -% experiment.sweep_starts[3 + i])].before.code(u16(i)) == value
-    }
+  claim if succeeds { has_every_value(study.history) }
+
+  spec start = study.history.size
+  for turn in 0..sweep.turn_count {
+    invariant has_grown_by(turn, old study.history, study.history)
+    invariant has_recorded(old study.history, study.history, opcode)
+    invariant sweep.is_begun_by(study.history[start..])
+
+    run_experiment(edit study, sweep.state_at(u8(turn), opcode, edit rng))
   }
+
+  proof sweep.tries_every_value(study.history, start)
+}
+
+fn run_experiment(edit study: Study, before: State) {
+  Processor.load(before)
+  _ = watch_step(edit study, before)
 }
 
 // Steps the processor, which has to be in the state `before`. Every step is taken here, so none can

@@ -222,7 +222,8 @@ fn experiments_on(opcode: u8, experiments: Int) -> List<State> {
 test "a sweep takes the place of 256 experiments of an unexplained opcode, and changes no others" {
   (opcode, changed) = each((u8(0x0f), 256), (0x81, 0), (0x98, 0))
   (without, plenty) = (experiments_on(opcode, 499), experiments_on(opcode, each(500, 600)))
-  expect plenty[..200] == without[..200] and plenty[456..499] == without[456..]
+  (start, end) = (200, 200 + 256)
+  expect plenty[..start] == without[..start] and plenty[end..499] == without[end..]
   expect List.filled_by(499, i => plenty[i] != without[i]).count(differs => differs) == changed
 }
 

@@ -12,7 +12,7 @@ import ./machine { State, memory_size }
 import ./manual
 import ./processor { Broken, Processor }
 import ./publish
-import ./study { table_of }
+import ./study { fits, table_of }
 import ./trial
 import ./wren { Wren }
 
@@ -128,6 +128,15 @@ fn study_and_publish(folder: Setting, options: Learn) {
   var studies = learner.study_all(options.experiments, options.seed)
   tried = trial.try_programs(edit studies, options.programs, options.seed)
   processor.finish()
+
+  // Each study's history is just its opcode's steps, so the same candidates fit both.
+  prove learner.has_every_step(studies) and learner.has_only_steps(studies)
+  prove every opcode, study in studies {
+    every candidate: Instruction {
+      fits(candidate, study.history) == learner.fits_every_step(candidate, opcode)
+    }
+  }
+
   publish.save(folder, table_of(studies).text(), manual.write(studies, tried))
   Console.print(manual.summary(studies, tried))
 }
