@@ -150,6 +150,9 @@ pub fn RuleSet.of(rules: [FlagRule]) -> RuleSet {
   RuleSet { bits }
 }
 
+pub const sign_rules = RuleSet.of([:sign_changed, :sign_differs_from_carry])
+pub const memory_rules = RuleSet.of([:memory_bit_7, :memory_bit_6])
+
 pub inline fn RuleSet.has(self, rule: FlagRule) -> Bool { ((@bits >> Int(rule)) & 1) == 1 }
 pub fn RuleSet.union(self, other: RuleSet) -> RuleSet { RuleSet { bits: @bits | other.bits } }
 

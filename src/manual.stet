@@ -3,9 +3,9 @@ import ./family { Family }
 import ./machine { Flag, Register, State }
 import ./notation
 import ./study { Clue, Study }
+import ./synonyms
 import ./trial { Trial }
 import ./verdict { Survivors, Verdict }
-import ./vocabulary
 
 const legend: Str = embed "legend.md"
 
@@ -125,7 +125,7 @@ fn alternatives(survivors: Survivors) -> Text {
 fn description(family: Family) -> Text {
   behavior = family.form.behavior
   bytes = ["opcode"] + notation.operand_bytes(family.form)
-  caveat = if vocabulary.shows_length(behavior) {
+  caveat = if synonyms.shows_length(behavior) {
     ""
   } else {
     " (unused bytes after it wouldn't show)"

@@ -7,6 +7,7 @@ import ./machine { State }
 import ./processor { Processor }
 import ./reader
 import ./samples { instruction_of, member_of, state_from }
+import ./vocabulary
 import ./wren { Wren }
 
 with Processor = Wren.new()

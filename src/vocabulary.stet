@@ -1,14 +1,12 @@
-// Every candidate that the learner considers.
-//
-// Two candidates that always behave alike could never be separated, so each common behavior is
-// listed once. For example, `ADD A, A` is left to `SHL A`, `XOR A, A` to `CLR A`, and `AND A, A` to
-// `TST A`.
-import ./arithmetic { Binary, RuleSet, Unary }
+// Every candidate that the learner considers. This module says what they're made of. Where several
+// always behave alike, synonyms.stet says which are dropped and which are kept.
+import ./arithmetic { Binary, RuleSet, Unary, memory_rules, sign_rules }
 import ./family { Family }
 import ./instruction {
   Address, Behavior, ByteOrder, Condition, Form, Pair, Place, Source, Stack, Target, WordPlace,
 }
 import ./machine { Flag, Register }
+import ./synonyms { OperandOrder }
 
 pub const families: List<Family> = behaviors().flat_map(behavior => families_of(behavior))
 
@@ -55,22 +53,19 @@ fn calculations() -> List<Behavior> {
   operands = places()
   for i, to in operands {
     for operation in Unary.all { all.push(:unary(operation, to)) }
-    if operand_bytes(to) < 2 {
-      constant: Source = if operand_bytes(to) == 0 { :first_byte } else { :second_byte }
+    if place_byte_count(to) < 2 {
+      constant: Source = if place_byte_count(to) == 0 { :first_byte } else { :second_byte }
       for operation in Binary.all { all.push(:binary(operation, to, constant)) }
     }
 
     for j, from in operands {
       if not can_pair(to, from) { continue }
-      if i < j { all.push(:exchange(to, from)) }
+      order: OperandOrder = if i < j { :forward } else if i == j { :same } else { :backward }
+      if synonyms.lists_exchange(order) { all.push(:exchange(to, from)) }
       for operation in Binary.all {
-        is_new = match operation {
-          :subtract_with_borrow | :subtract_with_carry => true
-          :test_bits => i < j
-          else => i != j
+        if synonyms.lists_operation(operation, order) {
+          all.push(:binary(operation, to, :place(from)))
         }
-
-        if is_new { all.push(:binary(operation, to, :place(from))) }
       }
     }
   }
@@ -82,7 +77,8 @@ fn calculations() -> List<Behavior> {
 fn can_pair(first: Place, second: Place) -> Bool {
   match (first, second) {
     (:memory(_), :memory(_)) => false
-    (:memory(_), _) | (_, :memory(_)) => operand_bytes(first) == 0 or operand_bytes(second) == 0
+    (:memory(_), _) | (_, :memory(_)) =>
+      place_byte_count(first) == 0 or place_byte_count(second) == 0
     else => true
   }
 }
@@ -168,13 +164,14 @@ fn conditions() -> List<Condition> {
   all
 }
 
-table operand_bytes(place: Place) -> Int {
+// How many of the instruction's bytes it takes to name the place.
+table place_byte_count(place: Place) -> Int {
   :register(_) or :sp_low or :memory(:pair(_)) => 0
   :memory(:absolute(_, _))                     => 2
   else                                         => 1
 }
 
-table target_bytes(target: Target) -> Int {
+table target_byte_count(target: Target) -> Int {
   :pair(_) => 0
   :pair_offset(_) or :relative_to_next or :relative_to_opcode => 1
   :absolute(_) or :indirect(_) or :indirect_in_page(_) => 2
@@ -183,46 +180,32 @@ table target_bytes(target: Target) -> Int {
 fn shortest_length(behavior: Behavior) -> Int {
   1 + match behavior {
     :binary(_, to, :place(from)) | :exchange(to, from) =>
-      max(operand_bytes(to), operand_bytes(from))
-    :binary(_, to, _) => operand_bytes(to) + 1
-    :unary(_, place) => operand_bytes(place)
+      max(place_byte_count(to), place_byte_count(from))
+    :binary(_, to, _) => place_byte_count(to) + 1
+    :unary(_, place) => place_byte_count(place)
     :load_sp(_) | :load_pair(_, _) => 2
     :move_word(_, _, _) => if behavior.address() is some(address) {
-      operand_bytes(:memory(address))
+      place_byte_count(:memory(address))
     } else {
       0
     }
     :jump(_, target)
       | :count_down(_, target)
       | :call(_, target, _, _)
-      | :call_less_one(_, target, _, _) => target_bytes(target)
+      | :call_less_one(_, target, _, _) => target_byte_count(target)
     :nothing | :halt | :increment_pair(_) | :decrement_pair(_) | :increment_sp | :decrement_sp => 0
     :push(_, _) | :pop(_, _) | :come_back(_, _, _) | :come_back_plus_one(_, _, _) => 0
   }
 }
 
-// An instruction that never uses the address of the next one would behave the same with unused
-// bytes at its end. It's taken to have none.
-pub fn shows_length(behavior: Behavior) -> Bool {
-  match behavior {
-    :halt | :come_back(:always, _, _) | :come_back_plus_one(:always, _, _) => false
-    :jump(:always, target) => target is :relative_to_next
-    else => true
-  }
-}
-
-fn may_have_unused_bytes(behavior: Behavior) -> Bool {
-  // With one, it would push just what the plain call does that's a byte shorter.
-  if behavior is :call_less_one(:always, target, _, _) { return target is :relative_to_next }
-  shows_length(behavior)
-}
-
 const fixed_rules = RuleSet.of([:unchanged, :cleared, :set, :toggled])
-const sign_rules = RuleSet.of([:sign_changed, :sign_differs_from_carry])
-const memory_rules = RuleSet.of([:memory_bit_7, :memory_bit_6])
 
-// The rules by which a flag may follow the calculation, less those that would repeat another rule.
+// The rules by which a flag may follow the calculation.
 fn derived_rules(behavior: Behavior) -> RuleSet {
+  meaningful_rules(behavior).minus(synonyms.repeated_rules(behavior))
+}
+
+fn meaningful_rules(behavior: Behavior) -> RuleSet {
   of_value = RuleSet.of([:zero, :negative, :even_parity])
   of_word = RuleSet.of([:word_zero, :word_negative])
   of_carry = of_value.union(RuleSet.of([:carry, :no_carry]))
@@ -233,24 +216,11 @@ fn derived_rules(behavior: Behavior) -> RuleSet {
     :binary(:move | :bit_and | :bit_or | :bit_xor | :test_bits, _, _) => of_value
     :binary(_, _, _) => of_sum
     :unary(operation, _) => match operation {
-      :clear => RuleSet.of([])
-      :invert | :swap_nibbles | :inspect => of_value
-      :decrement => of_sum
-      :increment => of_sum.without(:carry)  // It carries just when the result is zero.
-      :negate => of_sum.without(:no_carry)  // It borrows unless the result is zero.
-
-      // Going left, bit 7 is the one that leaves. So both sign rules say the same, as overflow
-      // does.
-      :shift_left | :rotate_left_through_carry => of_sum
-      :rotate_left => of_shift.without(:sign_differs_from_carry)
-
-      // Its result is never negative.
-      :shift_right => of_shift.without(:negative).without(:sign_differs_from_carry)
-      :shift_right_signed => of_shift.without(:sign_changed)
-
-      // The bit that left is the result's sign.
-      :rotate_right => of_shift.without(:carry).without(:sign_differs_from_carry)
-      :rotate_right_through_carry => of_shift
+      :clear | :invert | :swap_nibbles | :inspect => of_value
+      :increment | :decrement | :negate => of_sum
+      :shift_left | :rotate_left_through_carry => of_sum.union(sign_rules)
+      :shift_right | :shift_right_signed => of_shift
+      :rotate_left | :rotate_right | :rotate_right_through_carry => of_shift
     }
     :pop(_, _) | :count_down(_, _) => of_value
     :load_pair(_, _) | :load_sp(_) | :move_word(_, _, _) => of_word
@@ -259,70 +229,10 @@ fn derived_rules(behavior: Behavior) -> RuleSet {
   }
 }
 
-// Returns rules of which some flag has to follow one, if the behavior is listed elsewhere without.
-fn needed_rules(behavior: Behavior) -> RuleSet? {
-  derived = derived_rules(behavior)
-  match behavior {
-    // A test for equality is the same from either side.
-    :binary(:compare, to, :place(_)) if is_later_place(to) => derived.without(:zero)
-
-    // If the flags only copy bits of memory, the other operand doesn't matter, so A stands for them
-    // all. Bit 7 by itself is left to `TST`.
-    :binary(:test_bits, :register(:a), _) => derived.without(:memory_bit_7)
-    :binary(:test_bits, _, _) => derived.minus(memory_rules)
-
-    // A comparison that no flag follows is just `nothing`.
-    :binary(operation, _, _) if not operation.stores => derived
-    :unary(operation, _) if not operation.stores => derived
-
-    // YX in one byte order is XY in the other, except that their bit 15 isn't the same bit.
-    :load_pair(pair, _)
-        | :move_word(:pair(pair), :memory(_, _), _)
-        | :move_word(:memory(_, _), :pair(pair), _) if Int(pair.high) > Int(pair.low) =>
-          RuleSet.of([:word_negative])
-    else => none
-  }
-}
-
-// The first vocabulary had a few synonyms, which stay so that its verdicts do. The places that
-// were added later don't repeat them.
-fn is_later_place(place: Place) -> Bool {
-  place is :memory(:pair_offset(_) | :pointer(_, _) | :pointer_plus(_, _))
-}
-
-// The rules on offer for Z, N, C and V, in each of the behavior's families.
-fn rule_choices(behavior: Behavior) -> List<[RuleSet; 4]> {
-  any_rule = fixed_rules.union(derived_rules(behavior))
-  var rule_sets = [any_rule; 4]
-  if behavior is :unary(:rotate_right_through_carry, place) {
-    // Bit 7 of its result is C as it was. Only the first vocabulary's candidates say it both ways.
-    rule_sets[Int(Flag.c)] = any_rule.without(:negative)
-    if not is_later_place(place) {
-      first: List<[RuleSet; 4]> = [[any_rule.minus(sign_rules); 4]]
-      return first + with_one_of(sign_rules, rule_sets)
-    }
-  }
-
-  if needed_rules(behavior) is some(needed) { with_one_of(needed, rule_sets) } else { [rule_sets] }
-}
-
-// Gives a family to each choice of the first flag that follows a needed rule.
-fn with_one_of(needed: RuleSet, take rule_sets: [RuleSet; 4]) -> List<[RuleSet; 4]> {
-  var all = List<[RuleSet; 4]>()
-  for first in 0..4 {
-    others = rule_sets[first].minus(needed)
-    rule_sets[first] = needed
-    all.push(rule_sets)
-    rule_sets[first] = others
-  }
-
-  all
-}
-
 fn families_of(behavior: Behavior) -> List<Family> {
   shortest = shortest_length(behavior)
-  longest = if may_have_unused_bytes(behavior) { 3 } else { shortest }
-  choices = rule_choices(behavior)
+  longest = if synonyms.lists_unused_bytes(behavior) { 3 } else { shortest }
+  choices = synonyms.listed_rules(behavior, fixed_rules, derived_rules(behavior))
   var all = List<Family>()
   for length in shortest..=longest {
     form = Form { behavior, length: u16(length) }
