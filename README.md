@@ -1,12 +1,22 @@
 # missing-manual
 
-Works out what an unknown eight-bit processor's opcodes do, only by single-stepping it, and writes
-its reference pages and a table-driven emulator.
+missing-manual is a command for someone who has to document an eight-bit processor, and can single-step
+it but has no description of its instructions. It works out what each opcode does by experiment, and
+then writes reference pages and a table that drives an emulator.
+
+It chooses each opcode's description from a fixed list, the *vocabulary*. Each description in that list
+is a *candidate*, and one that agrees with every step that the opcode was seen to take is a *survivor*.
+An opcode is *explained* if it has one survivor, *ambiguous* if it has several, and *unexplained* if it
+has none.
+
+## Running it
+
+From the top of the project, build the command, and have it study the Wren, a processor that's built in:
 
     stet build
     tmp/main learn out/wren
 
-That studies the Wren, a processor that's built in, in under a second:
+The study takes under a second, and prints this summary:
 
     - Observed steps: 262,937
     - Explained: 248
@@ -25,22 +35,27 @@ out/wren/table.json drives the emulator. This program adds up 1 to 10, and store
     printf '\101\012\201\021\375\144\200\001' > out/sum.bin
     tmp/main run out/wren/table.json out/sum.bin
 
+The emulator prints why it stopped, the registers, and each byte of memory that changed:
+
     Halted after 23 steps
     A=37 B=00 X=00 Y=00 SP=0000 PC=0007 flags=----
     [0080]=37
 
-`learn --help` and `run --help` list the options. The exit code is 1 if an emulated program didn't
-halt, 2 for a bad option or file, 3 if the processor under study failed, and 101 if standard output
-couldn't be written.
+`tmp/main learn --help` and `tmp/main run --help` list the options. The exit code is 1 if an emulated
+program didn't halt, 2 for a bad option or file, 3 if the processor under study failed, and 101 if
+standard output couldn't be written.
 
 ## How it learns
 
-Each opcode starts with about 160 million candidates, and every observation removes those that it
-contradicts. The learner drafts states, and runs the one that best splits the survivors. A handful
-usually settles it. The rest of the opcode's 500 experiments try to refute the answer.
+Each opcode starts with about 160 million candidates. An *experiment* loads a state, which is the
+registers and all of memory, and takes one step. That removes the candidates that predict anything else.
+The learner drafts states, and runs the one that best splits the survivors. A handful usually settles
+it. The rest of the opcode's 500 experiments try to refute the answer.
 
-Then the emulator and the original run fresh programs side by side, and are compared after every
-step. A description that fails there is withdrawn, and the test starts again.
+Then the emulator and the original run fresh test programs side by side, and are compared after every
+step. A description that fails there is *withdrawn*, and the test starts again.
+
+A candidate is made of these parts:
 
 | Part of a candidate | The vocabulary |
 |-|-|
@@ -53,9 +68,12 @@ step. A description that fails there is withdrawn, and the test starts again.
 | Conventions | Either byte order, either sense of borrow, SP at the last byte pushed or just below it, a stack anywhere or at 0100 to 01ff, and a return address that's exact or one less |
 | Each flag | Unchanged, cleared, set, inverted, zero, sign, parity, carry, no carry, half carry or overflow; a word's zero or bit 15; a shift's bit 7 having changed, or differing from its carry; bit 7 or 6 of a tested byte of memory |
 
-"Explained" means that one candidate fits all that was seen. A quirk that no experiment or program
-set off can still be missed, and more of each makes that less likely. With the default options, one
-that needs particular values in two registers at once usually is.
+Candidates that always behave alike are *synonyms*. No experiment can separate them, so the vocabulary
+leaves most of them out. The few that it keeps make an opcode ambiguous, as the Wren's 98 and ff are.
+
+"Explained" means only that one candidate fits all that was seen. A quirk that no experiment or program
+set off can still be missed, and more of each makes that less likely. With the default options, a quirk
+that needs particular values in two registers at once is usually missed.
 
 Test programs don't run an unexplained opcode, so its length gets a check of its own. Given 500
 experiments or more, an opcode that's unexplained by its 200th is tried with every value of each of A,
@@ -65,6 +83,9 @@ of memory. With fewer experiments, or for an opcode that's unexplained only late
 value of one byte can be missed too.
 
 ## Studying your own processor
+
+To attach a processor of your own, give `learn` a program that steps it. examples/heron.py is such a
+program, for a small processor called the Heron, and you can copy it to start yours:
 
     tmp/main learn out/heron --processor examples/heron.py
 
@@ -92,8 +113,10 @@ exiting are all fine.
 
 ## What's proved
 
-Here, an opcode's steps are all those that were taken, in experiments and in test programs. A candidate
-fits a step if it predicts every register, every flag and all 65,536 bytes of memory.
+These hold for every input, with the exceptions that they name. Here, an opcode's steps are all those
+that were taken, in experiments and in test programs. A candidate fits a step if it predicts every
+register, every flag and all 65,536 bytes of memory. An opcode's verdict is whether it's explained,
+ambiguous or unexplained.
 
 - For each opcode, the saved table has exactly those candidates in the vocabulary that fit all its steps.
   So an explained opcode has no rival, and an opcode is unexplained just when nothing fits. The manual's
@@ -121,37 +144,42 @@ nothing but two operations, load and step. It has no files, no clock and no rand
 
 The proofs take three things as given:
 
-- Which candidates the vocabulary has, and what each one predicts.
-- That the lines to and from an attached program carry the right states and answers.
-- That results are written out and read back faithfully. That covers the text of the manual, the summary
-  and table.json, and how `run` loads its two files and prints its result.
+- They don't show that the vocabulary has the right candidates, or that each predicts the right thing.
+- They assume that the lines to and from an attached program carry the right states and answers.
+- They assume that results are written out and read back faithfully. That covers the text of the manual,
+  the summary and table.json, and how `run` loads its two files and prints its result.
 
 ## What's only tested
 
-- What each candidate predicts, and that its page says the same. A reader in the tests
-  (src/reader.tests) follows a page from its words and the legend alone, and shares no decoding or
-  arithmetic with the emulator. The two are compared on every form in the vocabulary, in 16 states
-  each, and on every flag rule of every operation. One group of candidates in five is also tried where
-  addresses wrap and overlap. Each form's name is checked against its operation.
-- That the saved files say what the verdicts do. Both are read back and held against a separate record
-  of every step (src/audit.tests): the words, counts, evidence, opcode map, summary and withdrawals.
-  That includes an unexplained opcode's length, which has to be the same on its page and in the summary.
-- That a row of evidence shows no memory that its description doesn't read.
-- That no candidate is counted twice, and that those left out as synonyms are still described.
-- That pointers, words and one-page stacks cost no answer. The older candidates are all counted, each
-  newer one differs from every other in some state, and tables from before still run. The search for
-  such a state is random, and is sized to miss the rarest that we know of under once in 10^13 tries.
-- That the experiments get down to one survivor, or to several that behave alike.
-- That the emulator runs whole programs as the original does, and stops as soon as they halt. It's
-  compared with the Wren, the Heron and three processors in test/, which have only some of the
-  vocabulary's forms.
-- That the test programs are really run, as many as the summary says.
-- That a manual is never left beside another run's table, whether the disk fails, the power is cut or
-  two runs save at once.
-- That the spelling of the output folder doesn't matter, and that a processor's program is refused if
-  it's in that folder, and started if it's outside.
-- That the same seed gives the same manual, and that an attached program is driven as described above,
-  is refused if it answers too often, is given time to exit, and is killed afterward.
+Tests check each of these, but nothing proves them.
+
+- Each candidate predicts what its page says. A reader in the tests (src/reader.tests) follows a page
+  from its words and the manual's legend alone, and shares no decoding or arithmetic with the emulator.
+  The two are compared on every instruction in the vocabulary, in 16 states each, and on every flag rule
+  of every operation. One group of candidates in five is also tried where addresses wrap and overlap.
+  Each instruction's name is checked against its operation.
+- The saved files say what the verdicts do. Both are read back, and their words, counts, evidence, opcode
+  map, summary and withdrawals are held against a separate record of every step (src/audit.tests). That
+  includes an unexplained opcode's length, which has to be the same on its page and in the summary.
+- A row of evidence shows no memory that its description doesn't read.
+- No candidate is counted twice, and those that are left out as synonyms are still described.
+- Only basic candidates have synonyms. Those are listed in src/vocabulary.tests, and have no pointers,
+  moves of words or one-page stacks. They're all counted, and each of the rest differs from every other
+  candidate in some state. The learner's search for such a state is random, and is sized to miss the
+  rarest that we know of under once in 10^13 tries.
+- The experiments get down to one survivor, or to several that behave alike.
+- Tables that were saved by earlier versions still run.
+- The emulator runs whole programs as the original does, and stops as soon as they halt. It's compared
+  with the Wren, the Heron and three processors in test/processors, which have only some of the
+  vocabulary's instructions.
+- The test programs are really run, and there are as many as the summary says.
+- A manual is never left beside another run's table, whether the disk fails, the power is cut or two runs
+  save at once.
+- The spelling of the output folder doesn't matter. A processor's program is refused if it's in that
+  folder, and is started if it's outside.
+- The same seed gives the same manual.
+- An attached program is driven as described above, is refused if it answers too often, is given time to
+  exit, and is killed afterward.
 
 ## What's checked as it runs
 
