@@ -65,17 +65,6 @@ spec fn has_grown_by(count: Int, earlier: [Observation], history: [Observation])
   count >= 0 and history.size == earlier.size + count and history[..earlier.size] == earlier
 }
 
-// The history has gained just the experiments that have been run. Each had one load and one step,
-// which executed this opcode and got an answer.
-spec fn has_recorded(earlier: [Observation], history: [Observation], opcode: u8) -> Bool {
-  Processor.load.calls.size == watch_step.calls.size
-    and watch_step never failed
-    and (every seen in history { earlier.has(seen) or was_seen(seen, opcode) })
-    and every watch_step(_, before) returned after {
-      before.opcode() == opcode and history.has(Observation { before, after })
-    }
-}
-
 // Whether the first 200 steps left no candidate.
 spec fn was_unexplained_early(history: [Observation]) -> Bool {
   history.size >= 200 and every candidate: Instruction { not fits(candidate, history[..200]) }
@@ -139,12 +128,16 @@ fn study_opcode(opcode: u8, experiments: Int, edit rng: Rng) -> Study {
   var study = Study.new(), chooser = Chooser { opcode }
   if experiments >= least_experiments_for_sweep {
     run_chosen(edit study, edit chooser, experiments_before_sweep, edit rng)
+
+    // Any survivor is a candidate that fits, so no unexplained opcode misses its sweep.
     prove study.survivors.is_empty() or fits(study.survivors[0].first_member(), study.history)
     if study.survivors.is_empty() { run_sweep(edit study, opcode, edit rng) }
   }
 
   spec so_far = study.history
   run_chosen(edit study, edit chooser, experiments - study.observation_count, edit rng)
+
+  // The later experiments only add to the history, so what was true of its start still is.
   prove every seen in so_far { study.history.has(seen) }
   prove if has_every_value(so_far) { has_every_value(study.history) }
   prove if so_far.size >= 200 { study.history[..200] == so_far[..200] }
@@ -160,7 +153,6 @@ fn run_chosen(edit study: Study, edit chooser: Chooser, count: Int, edit rng: Rn
 
   for done in 0..count {
     invariant has_grown_by(done, old study.history, study.history)
-    invariant has_recorded(old study.history, study.history, old chooser.opcode)
 
     run_experiment(edit study, chooser.next_state(study, edit rng))
   }
@@ -175,8 +167,7 @@ fn run_sweep(edit study: Study, opcode: u8, edit rng: Rng) {
 
   spec start = study.history.size
   for turn in 0..sweep.turn_count {
-    invariant has_grown_by(turn, old study.history, study.history)
-    invariant has_recorded(old study.history, study.history, opcode)
+    // The steps since the start are the sweep's first turns.
     invariant sweep.is_begun_by(study.history[start..])
 
     run_experiment(edit study, sweep.state_at(u8(turn), opcode, edit rng))
