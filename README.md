@@ -155,18 +155,18 @@ Tests check each of these, but nothing proves them.
 
 - Each candidate predicts what its page says. A reader in the tests (src/reader.tests) follows a page
   from its words and the manual's legend alone, and shares no decoding or arithmetic with the emulator.
-  The two are compared on every instruction in the vocabulary, in 16 states each, and on every flag rule
-  of every operation. One group of candidates in five is also tried where addresses wrap and overlap.
-  Each instruction's name is checked against its operation.
+  The two are compared on every instruction in the vocabulary, with one choice of flag rules and in 16
+  states each, and on every flag rule of every operation. One group of candidates in five is also tried
+  where addresses wrap and overlap. Each instruction's name is checked against its operation.
 - The saved files say what the verdicts do. Both are read back, and their words, counts, evidence, opcode
   map, summary and withdrawals are held against a separate record of every step (src/audit.tests). That
   includes an unexplained opcode's length, which has to be the same on its page and in the summary.
 - A row of evidence shows no memory that its description doesn't read.
 - No candidate is counted twice, and those that are left out as synonyms are still described.
-- Only basic candidates have synonyms. Those are listed in src/vocabulary.tests, and have no pointers,
-  moves of words or one-page stacks. They're all counted, and each of the rest differs from every other
-  candidate in some state. The learner's search for such a state is random, and is sized to miss the
-  rarest that we know of under once in 10^13 tries.
+- The synonyms that are kept are all among the basic candidates, which src/vocabulary.tests lists, and
+  which have no pointers, moves of words or one-page stacks. Those are all counted, and each of the rest
+  differs from every other candidate in some state. The learner's search for such a state is random, and
+  is sized to miss the rarest that we know of under once in 10^13 tries.
 - The experiments get down to one survivor, or to several that behave alike.
 - Tables that were saved by earlier versions still run.
 - The emulator runs whole programs as the original does, and stops as soon as they halt. It's compared
