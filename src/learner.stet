@@ -65,6 +65,17 @@ spec fn has_grown_by(count: Int, earlier: [Observation], history: [Observation])
   count >= 0 and history.size == earlier.size + count and history[..earlier.size] == earlier
 }
 
+// The history has gained just the experiments that have been run. Each had one load and one step,
+// which executed this opcode and got an answer.
+spec fn has_recorded(earlier: [Observation], history: [Observation], opcode: u8) -> Bool {
+  Processor.load.calls.size == watch_step.calls.size
+    and watch_step never failed
+    and (every seen in history { earlier.has(seen) or was_seen(seen, opcode) })
+    and every watch_step(_, before) returned after {
+      before.opcode() == opcode and history.has(Observation { before, after })
+    }
+}
+
 // Whether the first 200 steps left no candidate.
 spec fn was_unexplained_early(history: [Observation]) -> Bool {
   history.size >= 200 and every candidate: Instruction { not fits(candidate, history[..200]) }
@@ -154,6 +165,10 @@ fn run_chosen(edit study: Study, edit chooser: Chooser, count: Int, edit rng: Rn
   for done in 0..count {
     invariant has_grown_by(done, old study.history, study.history)
 
+    // Each experiment records just its own step. The proof can do without this, but takes far
+    // longer.
+    invariant has_recorded(old study.history, study.history, old chooser.opcode)
+
     run_experiment(edit study, chooser.next_state(study, edit rng))
   }
 }
@@ -167,6 +182,12 @@ fn run_sweep(edit study: Study, opcode: u8, edit rng: Rng) {
 
   spec start = study.history.size
   for turn in 0..sweep.turn_count {
+    // Each turn adds its own step to the history.
+    invariant has_grown_by(turn, old study.history, study.history)
+
+    // It adds nothing else. The proof can do without this, but takes far longer.
+    invariant has_recorded(old study.history, study.history, opcode)
+
     // The steps since the start are the sweep's first turns.
     invariant sweep.is_begun_by(study.history[start..])
 
